@@ -1,0 +1,52 @@
+// Funds projects in order of votes while the money lasts.
+import ./money { Amount }
+
+pub data Candidate { project: Size, votes: Size, cost: Amount }
+pub data Award { candidate: Candidate, is_funded: Bool }
+
+pub spec fn cents_spent(awards: [Award]) -> Int {
+  awards.sum(award => if award.is_funded { award.candidate.cost.units } else { 0 })
+}
+
+// More votes win, then the lower cost, and then the lower project number.
+pub spec fn outranks(a: Candidate, b: Candidate) -> Bool {
+  if a.votes != b.votes { return a.votes > b.votes }
+  if a.cost != b.cost { a.cost < b.cost } else { a.project < b.project }
+}
+
+// Returns an award for each candidate, from first place to last.
+pub fn fund(candidates: [Candidate], budget: Amount) -> List<Award> {
+  claim is_permutation(result.map(award => award.candidate), candidates)
+  claim every later in 0..result.size {
+    every earlier in 0..later {
+      not outranks(result[later].candidate, result[earlier].candidate)
+    }
+  }
+
+  // A project is funded just if it has a vote, and fits in what those ahead of it have left.
+  claim every at, award in result {
+    award.is_funded
+      == (award.candidate.votes > 0
+        and cents_spent(result[..at]) + award.candidate.cost.units <= budget.units)
+  }
+
+  // The city never overspends, and never keeps money that would pay for a project with votes.
+  claim cents_spent(result) <= budget.units
+  claim every award in result {
+    if award.candidate.votes > 0 and not award.is_funded {
+      cents_spent(result) + award.candidate.cost.units > budget.units
+    }
+  }
+
+  ranked = candidates.sorted_by(entry => (-entry.votes, entry.cost.units, entry.project))
+  var awards = List<Award>(), left = budget
+  for at, candidate in ranked {
+    invariant awards.map(award => award.candidate) == ranked[..at]
+
+    is_funded = candidate.votes > 0 and candidate.cost <= left
+    if is_funded { left -= candidate.cost }
+    awards.push(Award { candidate, is_funded })
+  }
+
+  awards
+}
