@@ -1,0 +1,61 @@
+// The projects as the delegates leave them: which still stand, what they cost, and where the votes
+// for each go. A project is known by its position in the citywide list.
+import ./money { Amount }
+
+pub type Slate {
+  pub readonly costs: List<Amount>,
+  // The project that gets each one's votes. That's itself if it stands, and none if it's withdrawn.
+  pub readonly heirs: List<Size?>,
+}
+  claim @costs.size == @heirs.size
+  // Votes only ever go to a project that stands.
+  claim every heir in @heirs {
+    if heir is some(project) { @is_standing(project) }
+  }
+
+pub fn Slate.new(take costs: List<Amount>) -> Slate {
+  claim result.costs == old costs
+  claim every project in 0..result.costs.size { result.is_standing(project) }
+
+  heirs = List<Size?>.filled_by(costs.size, project => project)
+  Slate { costs, heirs }
+}
+
+pub fn Slate.is_standing(self, project: Size) -> Bool {
+  project < @heirs.size and @heirs[project] == project
+}
+
+// Gives `into` the votes of `project`, and of all that was merged into that before. `cost` is what
+// they cost together.
+pub fn Slate.merge(edit self, project: Size, into: Size, cost: Amount) {
+  require @is_standing(project), @is_standing(into), project != into
+  claim @heirs == (old @heirs).map(heir => if heir == project { into } else { heir })
+  claim @costs == (old @costs).with_item_at(into, cost)
+  claim @is_standing(into) and not @is_standing(project)
+
+  @heirs = @heirs.map(heir => if heir == project { into } else { heir })
+  @costs[into] = cost
+}
+
+// Withdraws a project, along with all that was merged into it.
+pub fn Slate.withdraw(edit self, project: Size) {
+  require @is_standing(project)
+  claim @heirs == (old @heirs).map(heir => if heir == project { none } else { heir })
+  claim @costs == old @costs
+  claim not @is_standing(project)
+
+  @heirs = @heirs.map(heir => if heir == project { none } else { heir })
+}
+
+// Returns the projects that get a vote from a ballot with these choices.
+pub fn Slate.carry(self, choices: [Size]) -> List<Size> {
+  require every choice in choices { choice < @heirs.size }
+  claim every project: Size {
+    result.has(project) == choices.any(choice => @heirs[choice] == project)
+  }
+
+  claim result.all_distinct(project => project)
+  claim every project in result { @is_standing(project) }
+
+  Set.of(choices.filter_map(choice => @heirs[choice])).keys()
+}
