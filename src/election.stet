@@ -1,0 +1,76 @@
+// The whole count, from ballots to funded projects.
+import ./ballots { Ballot, Paper, Verdict, is_entitled, judge_all }
+import ./funding { Award, Candidate }
+import ./money { Amount }
+import ./slate { Slate }
+
+pub data Election { budget: Amount, paper: Paper, slate: Slate, ballots: List<Ballot> }
+  where paper.costs.size == slate.costs.size
+    and every ballot in ballots { ballot.fits(paper.costs.size) }
+
+// The verdicts are in the order of the ballots, and the awards are from first place to last.
+pub data Outcome { verdicts: List<Verdict>, awards: List<Award> }
+
+// The number of voters whose ballot chose this project or any of its parts.
+pub spec fn Election.supporters(self, project: Size) -> Int {
+  range_list(0, @ballots.size).sum(at => {
+    Int(is_entitled(@ballots, at, @paper) and @ballots[at].supports(project, @slate))
+  })
+}
+
+pub fn Election.count(self) -> Outcome {
+  claim result.verdicts.size == @ballots.size
+  claim funding.cents_spent(result.awards) <= @budget.units
+
+  // Every project that stands is in the running just once, and no other is.
+  claim every project: Size {
+    @slate.is_standing(project) == result.awards.any(award => award.candidate.project == project)
+  }
+
+  claim result.awards.all_distinct(award => award.candidate.project)
+  claim every award in result.awards {
+    @slate.costs.get(award.candidate.project) == award.candidate.cost
+      and award.candidate.votes == @supporters(award.candidate.project)
+  }
+
+  verdicts = judge_all(@ballots, @paper, @slate)
+  votes = tally(verdicts, @slate.costs.size)
+  awards = funding.fund(candidates(@slate, votes), @budget)
+  Outcome { verdicts, awards }
+}
+
+fn tally(verdicts: [Verdict], project_count: Size) -> List<Size> {
+  claim result.size == project_count
+  claim every project, votes in result {
+    votes == verdicts.sum(verdict => verdict.votes_for(project))
+  }
+
+  var totals = List<Size>.filled(project_count, 0)
+  for verdict in verdicts {
+    :counted(projects) = verdict else continue
+    for project in projects { totals[project] += 1 }
+  }
+
+  totals
+}
+
+fn candidates(slate: Slate, votes: [Size]) -> List<Candidate> {
+  require votes.size == slate.costs.size
+  claim every project: Size {
+    slate.is_standing(project) == result.any(entry => entry.project == project)
+  }
+
+  claim result.all_distinct(entry => entry.project)
+  claim every entry in result {
+    votes.get(entry.project) == entry.votes and slate.costs.get(entry.project) == entry.cost
+  }
+
+  var standing = List<Candidate>()
+  for project, cost in slate.costs {
+    if slate.is_standing(project) {
+      standing.push(Candidate { project, votes: votes[project], cost })
+    }
+  }
+
+  standing
+}

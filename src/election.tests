@@ -1,0 +1,21 @@
+import ./limits { Limits }
+
+test "a merged project overtakes a rival, and a withdrawn favorite gets nothing" {
+  costs: List<Amount> = [30, 30, 50, 10]
+  var slate = Slate(costs), cast = List<Ballot>()
+  slate.merge(0, into: 1, cost: 55)
+  slate.withdraw(3)
+
+  marks: List<List<Size>> = [[0, 1], [0, 3], [1, 3], [2, 3], [2, 3], [0, 1, 2]]
+  for at, choices in marks {
+    cast.push(:marked(ballots.Voter { roll: 0, id: "{at}" }, choices))
+  }
+
+  paper = Paper { limits: Limits { max_length: 2 }, costs }
+  outcome = Election { budget: 100, paper, slate, ballots: cast }.count()
+  expect outcome.awards == [
+    Award { candidate: Candidate { project: 1, votes: 3, cost: 55 }, is_funded: true },
+    Award { candidate: Candidate { project: 2, votes: 2, cost: 50 }, is_funded: false },
+  ]
+  expect outcome.verdicts[5] == :refused(:outside_limits(:too_many_projects))
+}
