@@ -1,0 +1,35 @@
+fn numbers_by_section(file: Str) -> List<List<Size>> {
+  all = lines(file)
+  sections(all, ["A", "B"]).map(section => section.map(line => line.number))
+}
+
+// Returns the column b of a table.
+fn column_b(file: Str) -> List<Text> {
+  all = lines(file)
+  rows = Table(all, ["b"])
+  rows.lines.map(line => Text(rows.row(line).cell("b")))
+}
+
+test "sections come in any order, padded as a spreadsheet saves them" {
+  expect numbers_by_section("\u{feff}\"B\";;\r\nx\r\n;;\r\n\r\na\r\ny\r\nA;z") == [[6, 7], [2]]
+}
+
+test "each section appears once, and nothing is outside them" {
+  expect numbers_by_section("A\nx") fails Mistake { line: none, message: "there's no B section" }
+  expect numbers_by_section("A\nB\nA") fails Mistake { line: some(3), .. }
+  expect numbers_by_section("x\nA\nB") fails Mistake { line: some(1), .. }
+}
+
+test "cells are found by name, and may be quoted, padded or left off" {
+  expect column_b("a; B ;;\n1; \"x;y\" ;;\n2;12\" pipe\n3") == ["x;y", "12\" pipe", ""]
+}
+
+test "a bad header or row is a mistake on its own line" {
+  expect column_b("") fails Mistake { line: none, .. }
+  expect column_b(each("a", "a,b", "b;B")) fails Mistake { line: some(1), .. }
+  expect column_b(each("b\n1;2", "b\n\"1\n2\"", "b\n1\r2")) fails Mistake { line: some(2), .. }
+}
+
+test "another encoding is refused, and not guessed at" {
+  expect lines(['S', 0xe3, 'o']) fails Mistake { line: none, .. }
+}
