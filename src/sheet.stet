@@ -2,6 +2,7 @@
 // that a stray quote can't swallow the ballots after it.
 import csv
 import unicode
+import ./money { Amount }
 
 // A mistake in an input file, and its line if it has just one.
 pub data Mistake { line: Size? = none, message: Text }
@@ -105,4 +106,8 @@ pub fn Row.cell(self, column: Str) -> Str {
   } else {
     ""
   }
+}
+
+pub fn amount(cell: Str, line: Size) -> Amount {
+  money.parse(cell) else fail Mistake { line, message: "\"{cell}\" isn't an amount in reais" }
 }

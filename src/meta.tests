@@ -1,0 +1,30 @@
+fn parsed(text: Str) -> Meta { parse(sheet.lines("key;value\n{text}")) }
+
+// Adds to the required settings, from line 4.
+fn with_more(text: Str) -> Meta { parsed("subunit;Centro\nbudget;1.000,50\n{text}") }
+
+test "the settings are read" {
+  meta = with_more("MIN_LENGTH;2\nmax_length;3\nmin_sum_cost;4\nmax_sum_cost;5,5\nnum_votes;7")
+  expect meta.place_name == "Centro" and meta.budget == 1000.50
+  expect meta.limits == Limits { min_length: 2, max_length: 3, min_sum_cost: 4, max_sum_cost: 5.50 }
+  expect meta.ballot_count == 7 and meta.project_count is none
+}
+
+test "an empty setting is one that isn't set" {
+  expect with_more("max_length;\nvote_type;approval").limits == Limits {}
+}
+
+test "the place's name and the budget are required" {
+  expect parsed("subunit;Centro") fails Mistake { message: "META needs a budget", .. }
+  expect parsed("budget;1") fails Mistake { .. }
+}
+
+test "a setting that's repeated, malformed or an unknown limit is a mistake" {
+  setting = each("budget;5", "max_length;-1", "num_votes;many", "max_sum_cost;1e3", "max_lenght;3")
+  expect with_more(setting) fails Mistake { line: some(4), .. }
+}
+
+test "settings under which no ballot could be counted are a mistake" {
+  setting = each("max_length;0", "min_sum_cost;2\nmax_sum_cost;1", "vote_type;ordinal")
+  expect with_more(setting) fails Mistake { line: none, .. }
+}
