@@ -1,0 +1,63 @@
+// The projects start on line 8.
+fn place_with(
+  setting: Str = "",
+  projects: Str = "7;Creche;10\n3;Praça;20",
+  votes: Str = "",
+) -> Place {
+  parse("""
+    META
+    key;value
+    subunit;Centro
+    budget;100
+    {setting}
+    PROJECTS
+    project_id;name;cost
+    {projects}
+    VOTES
+    voter_id;vote
+    {votes}
+    """)
+}
+
+fn marks_of(votes: Str) -> List<Marks> { place_with(votes: votes).slips.map(slip => slip.marks) }
+
+test "a ballot's numbers are those of its own place" {
+  place = place_with(votes: "ana;3,7")
+  expect place.listings[1] == Listing { number: "3", name: "Praça", cost: 20 }
+  expect place.slips
+    == [Slip { line: 12, text: "ana;3,7", voter_id: "ana", marks: :choices([1, 0]) }]
+}
+
+test "spaces and spare commas in a vote don't matter" {
+  expect marks_of("a; 7 , 3,\nb;") == [:choices([0, 1]), :choices([])]
+}
+
+test "a damaged row spoils only its own ballot" {
+  expect marks_of("a;\"7\nb;7;3\n;7\nd;7,1\ne;\"3\"") == [
+    :spoiled(:unreadable("a quote isn't closed")),
+    :spoiled(:unreadable("it has more cells than the header")),
+    :spoiled(:no_voter_id),
+    :spoiled(:unknown_project("1")),
+    :choices([1]),
+  ]
+}
+
+test "a project that can't be told apart or priced is a mistake" {
+  second = each("1;Praça;5", "2; CRECHE  nova;5", ";Praça;5", "2;;5", "2,3;Praça;5", "2;Praça;-5")
+  expect place_with(projects: "1;Creche Nova;10\n{second}") fails Mistake { line: some(9), .. }
+}
+
+test "a file must have as many rows as it says" {
+  expect place_with("num_votes;2\nnum_projects;2", votes: "a;7\n;3").slips.size == 2
+  expect place_with("num_votes;2", votes: "a;7") fails Mistake {
+    message: "num_votes is 2, but the file has 1",
+    ..,
+  }
+
+  expect place_with("num_projects;1") fails Mistake { .. }
+}
+
+test "case and spacing don't tell names apart, but accents do" {
+  expect name_key("PRAÇA\u{a0} da Sé ") == name_key("praça da Se\u{301}")
+  expect name_key("Praça") != name_key("Praca")
+}
