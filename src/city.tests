@@ -1,0 +1,45 @@
+import ./samples { sample_place }
+
+fn centro() -> Place { sample_place("Centro", "1;Praça;20\n2;Creche;10", "ana;1") }
+
+fn sul() -> Place {
+  sample_place("Sul", "1;CRECHE;10\n2;Escola;30", "ana;1,2\nbia;3")
+}
+
+test "projects are matched by name, whatever their numbers and the order of the files" {
+  city = City(if each(true, false) { [centro(), sul()] } else { [sul(), centro()] })
+  expect city.projects.map(project => project.name) == ["Creche", "Escola", "Praça"]
+  expect city.projects[0].sources
+    == [Source { place_name: "Centro", number: "2" }, Source { place_name: "Sul", number: "1" }]
+  expect city.election(Slate(city.listed_costs()), :local).ballots == [
+    :marked(Voter { roll: 0, id: "ana" }, [2]),
+    :marked(Voter { roll: 1, id: "ana" }, [0, 1]),
+    :spoiled(:unknown_project("3")),
+  ]
+}
+
+test "with citywide ids, a voter can't vote at two places" {
+  city = City([centro(), sul()])
+  outcome = city.election(Slate(city.listed_costs()), :citywide).count()
+  expect outcome.verdicts[..2] == [:counted([2]), :refused(:already_voted)]
+}
+
+test "a place can't be counted twice" {
+  expect City([centro(), sul(), sample_place("CENTRO", "")]) fails Conflict {
+    message: "two files are from the polling place Centro",
+  }
+}
+
+test "places must agree on the budget, the limits and each cost" {
+  expect City([centro(), sample_place("Sul", "", settings: "budget;100,01")]) fails Conflict {
+    message: "Centro and Sul have different budgets",
+  }
+
+  expect City([
+    centro(),
+    sample_place("Sul", "", settings: "budget;100\nmax_length;2"),
+  ]) fails Conflict { message: "Centro and Sul have different voting limits" }
+  expect City([centro(), sample_place("Sul", "1;Creche;11")]) fails Conflict {
+    message: "\"Creche\" costs R$ 10,00 in Centro, but R$ 11,00 in Sul",
+  }
+}

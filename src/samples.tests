@@ -1,0 +1,26 @@
+// Builds input files for the other tests.
+import ./place { Place }
+
+pub fn place_file(name: Str, projects: Str, votes: Str = "", settings: Str = "budget;100") -> Text {
+  """
+    META
+    key;value
+    subunit;{name}
+    {settings}
+    PROJECTS
+    project_id;name;cost
+    {projects}
+    VOTES
+    voter_id;vote
+    {votes}
+    """
+}
+
+pub fn sample_place(
+  name: Str,
+  projects: Str,
+  votes: Str = "",
+  settings: Str = "budget;100",
+) -> Place {
+  place.parse(place_file(name, projects, votes, settings))
+}
