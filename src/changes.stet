@@ -1,0 +1,53 @@
+// Reads the delegates' list of merged and withdrawn projects.
+import ./city { City }
+import ./money { Amount }
+import ./sheet { Line, Row, Table }
+import ./slate { Slate }
+
+type Action = merged | withdrawn
+
+// Applies the rows from top to bottom. Each may only name projects that still stand, which rules
+// out cycles and contradictions.
+pub fn apply(file: [u8], city: City, edit slate: Slate) {
+  lines = sheet.lines(file)
+  rows = Table(lines, ["action", "project", "into", "cost"])
+  for line in rows.lines { apply_row(rows.row(line), line, city, edit slate) }
+}
+
+fn apply_row(row: Row, line: Line, city: City, edit slate: Slate) {
+  action = Action.from_name(row.cell("action").lower_ascii())
+    else fail line.mistake("the action must be merged or withdrawn")
+  project = find_standing(row.cell("project"), line, city, slate)
+
+  match action {
+    :merged => {
+      into = find_standing(row.cell("into"), line, city, slate)
+      if into == project { fail line.mistake("a project can't be merged into itself") }
+      cost = merged_cost(row.cell("cost"), line, slate.costs[project], slate.costs[into])
+      slate.merge(project, into, cost)
+    }
+    :withdrawn => {
+      if row.cell("into") != "" or row.cell("cost") != "" {
+        fail line.mistake("a withdrawal must leave into and cost empty")
+      }
+
+      slate.withdraw(project)
+    }
+  }
+}
+
+fn find_standing(name: Str, line: Line, city: City, slate: Slate) -> Size {
+  if name == "" { fail line.mistake("a project's name is missing") }
+  project = city.find_project(name) else fail line.mistake("no polling place lists \"{name}\"")
+  heir = slate.heirs[project] else fail line.mistake("\"{name}\" was already withdrawn")
+  if heir != project {
+    fail line.mistake("\"{name}\" was already merged into \"{city.projects[heir].name}\"")
+  }
+
+  project
+}
+
+fn merged_cost(cell: Str, line: Line, first: Amount, second: Amount) -> Amount {
+  if cell != "" { return sheet.amount(cell, line.number) }
+  first.checked_add(second) else fail line.mistake("the two costs are too large to add")
+}
