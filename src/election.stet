@@ -1,7 +1,7 @@
 // The whole count, from ballots to funded projects.
 import ./ballots { Ballot, Paper, Verdict, is_entitled, judge_all }
 import ./funding { Award, Candidate }
-import ./money { Amount }
+import ./money { Amount, Reais }
 import ./slate { Slate }
 
 pub data Election { budget: Amount, paper: Paper, slate: Slate, ballots: List<Ballot> }
@@ -10,6 +10,15 @@ pub data Election { budget: Amount, paper: Paper, slate: Slate, ballots: List<Ba
 
 // The verdicts are in the order of the ballots, and the awards are from first place to last.
 pub data Outcome { verdicts: List<Verdict>, awards: List<Award> }
+
+pub fn Outcome.counted(self) -> Size { @verdicts.count(verdict => verdict is :counted(_)) }
+pub fn Outcome.refused(self) -> Size { @verdicts.count(verdict => verdict is :refused(_)) }
+
+pub fn Outcome.funded_cost(self) -> Reais {
+  claim result.units == funding.cents_spent(@awards)
+
+  @awards.filter(award => award.is_funded).sum(award => award.candidate.cost)
+}
 
 // The number of voters whose ballot chose this project or any of its parts.
 pub spec fn Election.supporters(self, project: Size) -> Int {

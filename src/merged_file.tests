@@ -1,0 +1,53 @@
+import ./samples { sample_place }
+
+// A is merged into B, and C is withdrawn.
+fn rendered(votes: Str) -> Text {
+  projects = "9;A;10\n8;B;20\n7;C;30\n6;\"D;E\";80"
+  city = City([sample_place("Sul", projects, votes, "budget;100\nmax_length;2")])
+  var slate = Slate(city.listed_costs())
+  slate.merge(0, into: 1, cost: 25.50)
+  slate.withdraw(2)
+  render(city, slate, city.election(slate, :local).count())
+}
+
+test "the file has every project and every ballot" {
+  expect rendered("ana;9,8\nbia;6,9\ncai;7\ndeo;9,8,6\nana;6\neva;5\n;6\ngil;6;8") == """
+    META
+    key;value
+    polling_places;Sul
+    vote_type;approval
+    rule;greedy
+    budget;100.00
+    funded_cost;25.50
+    num_projects;2
+    num_votes;2
+    num_refused;6
+    min_length_as_cast;1
+    max_length_as_cast;2
+    PROJECTS
+    project_id;name;cost;votes;selected;listed_as
+    2;B;25.50;2;1;Sul:8
+    4;"D;E";80.00;1;0;Sul:6
+    CHANGES
+    project_id;name;cost;action;into;listed_as
+    1;A;10.00;merged;2;Sul:9
+    3;C;30.00;withdrawn;;Sul:7
+    VOTES
+    polling_place;line;voter_id;vote
+    Sul;14;ana;2
+    Sul;15;bia;2,4
+    REFUSED
+    polling_place;line;voter_id;reason;as_sent
+    Sul;16;cai;all of its projects were withdrawn;"cai;7"
+    Sul;17;deo;it chooses more projects than max_length;"deo;9,8,6"
+    Sul;18;ana;its voter had already voted;"ana;6"
+    Sul;19;eva;its polling place has no project 5;"eva;5"
+    Sul;20;;it has no voter_id;";6"
+    Sul;21;;its row can't be read: it has more cells than the header;"gil;6;8"
+
+    """
+}
+
+test "a spreadsheet won't run a ballot's text" {
+  expect csv.rows(rendered("=1+1;6"), ';').has(["Sul", "14", "'=1+1", "4"])
+}
