@@ -1,0 +1,66 @@
+// These tests run the real main on a simulated machine.
+import server/scenarios {
+  CommandResult, check_all_or_nothing, check_concurrent, read_file, run_command, write_file,
+}
+
+const centro: Str = embed "../example/centro.pb"
+const ribeira: Str = embed "../example/ribeira.pb"
+const list: Str = embed "../example/changes.csv"
+const expected: Str = embed "../example/merged.csv"
+
+fn with_tool(scene: fn()) {
+  files: [(Str, [u8])] = [("centro", centro), ("ribeira", ribeira), ("list", list), ("out", "old")]
+  scenarios.run(main, autostart: false, files: files, scene)
+}
+
+fn failed(exit_code: u8, message: Str) -> CommandResult {
+  CommandResult { exit_code, stderr: "ballot-merge: {message}\n" }
+}
+
+test "the example gives the same file in either order" with scenarios {
+  with_tool(() => {
+    expect run_command("centro ribeira --changes list") == CommandResult { stdout: expected }
+    expect run_command("ribeira centro --changes list --out out") == CommandResult {}
+    expect read_file("out") == expected
+  })
+}
+
+test "a mistake is named, and nothing is written" with scenarios {
+  with_tool(() => {
+    write_file("typo", centro.replace("45000.50", "45000.505"))
+    expect run_command("typo --out out")
+      == failed(1, "typo, line 13: \"45000.505\" isn't an amount in reais")
+    expect run_command("centro centro --out out")
+      == failed(1, "two files are from the polling place Centro")
+    expect run_command("ribeira --changes list --out out")
+      == failed(1, "list, line 2: no polling place lists \"Asfalto da Rua das Flores\"")
+    expect run_command("centro sul --out out") == failed(2, "sul: no such file or folder")
+    expect run_command("--out out").exit_code == 2
+    expect read_file("out") == "old"
+  })
+}
+
+test "a merged file isn't taken for a polling place's" with scenarios {
+  with_tool(() => {
+    write_file("merged", expected)
+    expect run_command("centro merged")
+      == failed(1, "merged: META needs a subunit, which is the polling place's name")
+  })
+}
+
+test "an input is never overwritten" with scenarios {
+  with_tool(() => {
+    input = each("centro", "list")
+    expect run_command("centro --changes list --out ./{input}")
+      == failed(2, "--out would overwrite the input {input}")
+    expect read_file("centro") == centro and read_file("list") == list
+  })
+}
+
+test "whatever fails, the merged file is the old one or the new one" with scenarios {
+  with_tool(() => check_all_or_nothing("centro ribeira --changes list --out out"))
+}
+
+test "two runs at once act as if one ran after the other" with scenarios {
+  with_tool(() => check_concurrent("centro --out out", "ribeira --out out"))
+}
