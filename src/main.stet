@@ -10,6 +10,7 @@ import ./merged_file
 import ./place { Place }
 import ./sheet { Mistake }
 import ./slate { Slate }
+import ./summary
 
 // Combines the polling places' files, and works out which projects are funded.
 data Options {
@@ -62,6 +63,8 @@ fn run(options: Options) {
   io.save_or_print(options.out?.path(), add => add(merged)) catch e {
     fail Failure { trouble: :cannot_write, message: "can't write the merged file: {e.unquoted()}" }
   }
+
+  io.print_error(summary.render(city, outcome))
 }
 
 fn read_place(file: cli.File, out: cli.File?) -> Place {

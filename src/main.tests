@@ -7,6 +7,17 @@ const centro: Str = embed "../example/centro.pb"
 const ribeira: Str = embed "../example/ribeira.pb"
 const list: Str = embed "../example/changes.csv"
 const expected: Str = embed "../example/merged.csv"
+const expected_summary = """
+  Project                    Places  Votes           Cost  Result
+  Asfalto da Rua das Flores  1 of 2      5  R$ 270.000,00  funded
+  Creche do Morro Alto       2 of 2      3  R$ 260.000,00  too little money left
+  Iluminação da Praça        2 of 2      2   R$ 45.000,50  funded
+  Ponte do Córrego           1 of 2      1  R$ 184.999,50  funded
+
+  Ballots: 7 counted, 4 refused
+  Funded: R$ 500.000,00 of R$ 500.000,00, leaving R$ 0,00
+
+  """
 
 fn with_tool(scene: fn()) {
   files: [(Str, [u8])] = [("centro", centro), ("ribeira", ribeira), ("list", list), ("out", "old")]
@@ -19,8 +30,10 @@ fn failed(exit_code: u8, message: Str) -> CommandResult {
 
 test "the example gives the same file in either order" with scenarios {
   with_tool(() => {
-    expect run_command("centro ribeira --changes list") == CommandResult { stdout: expected }
-    expect run_command("ribeira centro --changes list --out out") == CommandResult {}
+    expect run_command("centro ribeira --changes list")
+      == CommandResult { stdout: expected, stderr: expected_summary }
+    expect run_command("ribeira centro --changes list --out out")
+      == CommandResult { stderr: expected_summary }
     expect read_file("out") == expected
   })
 }

@@ -1,0 +1,18 @@
+import ./samples { sample_place }
+import ./slate { Slate }
+
+test "the summary says why each project was or wasn't funded" {
+  city = City([
+    sample_place("Centro", "1;Praça;60\n2;Creche;50", "a;1,2\nb;1\nc;9"),
+    sample_place("Sul", "1;Ponte;1\n2;Praça;60"),
+  ])
+  expect render(city, city.election(Slate(city.listed_costs()), :local).count()) == """
+    Project  Places  Votes      Cost  Result
+    Praça    2 of 2      2  R$ 60,00  funded
+    Creche   1 of 2      1  R$ 50,00  too little money left
+    Ponte    1 of 2      0   R$ 1,00  no votes
+
+    Ballots: 2 counted, 1 refused
+    Funded: R$ 60,00 of R$ 100,00, leaving R$ 40,00
+    """
+}
