@@ -1,0 +1,47 @@
+#!/bin/sh
+# Counts a large city: 100 polling places, 1,000 projects and half a million ballots.
+set -eu
+
+# Each place numbers the projects differently. Projects 0 to 99 are merged in pairs, and 100 to 109
+# are withdrawn. A ballot chooses a run of projects, and one in ten chooses too many.
+awk 'BEGIN {
+  print "action;project;into;cost" > "changes.csv"
+  for (p = 0; p < 100; p += 2) print "merged;Obra " p + 1 ";Obra " p > "changes.csv"
+  for (p = 100; p < 110; p++) print "withdrawn;Obra " p > "changes.csv"
+
+  for (place = 0; place < 100; place++) {
+    file = place ".pb"
+    print "META\nkey;value\nsubunit;Escola " place "\nbudget;50000000\nmax_length;5" > file
+    print "PROJECTS\nproject_id;name;cost" > file
+    for (p = 0; p < 1000; p++) print (p + place) % 1000 ";Obra " p ";" 100000 + p ",25" > file
+    print "VOTES\nvoter_id;vote" > file
+    for (voter = 0; voter < 5000; voter++) {
+      size = voter % 10 == 0 ? 6 : 1 + voter % 5
+      first = (voter * voter + place * 7) % 990
+      vote = ""; previous = -1
+      for (p = first; p < first + size; p++) {
+        vote = vote (p > first ? "," : "") (p + place) % 1000
+        heir = p < 100 ? p - p % 2 : p
+        if (size > 5 || (p >= 100 && p < 110) || heir == previous) continue
+        votes[heir]++; previous = heir
+      }
+      print voter ";" vote > file
+    }
+    close(file)
+  }
+  for (p in votes) print "Obra " p, votes[p] > "expected"
+}'
+
+start=$(date +%s)
+"$PROGRAM" ./*.pb --changes changes.csv --out merged.csv 2> summary
+echo "500,000 ballots took $(( $(date +%s) - start )) s"
+
+awk -F';' '
+  NF == 1 { section = $1; getline; next }
+  section == "PROJECTS" && $4 > 0 { print $2, $4 > "found" }
+  section == "PROJECTS" && $5 == 1 { spent += $3 }
+  section == "VOTES" || section == "REFUSED" { rows++; if (!seen[$1, $3]++) ballots++ }
+  END { exit !(rows == 500000 && ballots == 500000 && 49899000 < spent && spent <= 50000000) }
+' merged.csv
+sort -o expected expected
+sort found | diff expected -
