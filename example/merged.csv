@@ -10,6 +10,7 @@ num_votes;7
 num_refused;4
 min_length_as_cast;1
 max_length_as_cast;3
+unit;Vila Aurora
 PROJECTS
 project_id;name;cost;votes;selected;listed_as
 1;Asfalto da Rua das Flores;270000.00;5;1;Centro:1

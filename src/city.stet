@@ -5,15 +5,22 @@ import ./limits { Limits }
 import ./meta { Meta }
 import ./money { Amount }
 import ./place { Place, Slip, name_key }
+import ./sheet { Detail }
 import ./slate { Slate }
 
 // Two files disagree, and only a person can say which is right.
 pub data Conflict { message: Text }
 
-pub data Project { name: Text, cost: Amount, sources: List<Source> = [] }
+pub data Project {
+  name: Text,
+  cost: Amount,
+  sources: List<Source> = [],
+  details: List<Detail> = [],
+}
+
 pub data Source { place_name: Text, number: Text }
 
-// `place` is a position in the city's place names.
+// `place` is a position in the city's places.
 pub data Entry { place: Size, slip: Slip }
 
 // Whether the same voter id at two places is the same person.
@@ -23,7 +30,7 @@ pub type VoterIds = local | citywide
 pub type City {
   pub readonly budget: Amount,
   pub readonly limits: Limits,
-  pub readonly place_names: List<Text>,
+  pub readonly places: List<Meta>,
   pub readonly projects: List<Project>,
   pub readonly entries: List<Entry>,
   positions_by_name: Map<Text, Size>,
@@ -40,7 +47,7 @@ pub fn City.new(take places: List<Place>) -> City {
   places.sort_by(place => name_key(place.meta.place_name))
   for at in 1..places.size { check_agreement(places[at - 1].meta, places[at].meta) }
   (budget, limits) = (places[0].meta.budget, places[0].meta.limits)
-  place_names = places.map(place => place.meta.place_name)
+  metas = places.map(place => place.meta)
 
   projects = match_projects(places)
   var positions_by_name = Map<Text, Size>()
@@ -50,7 +57,7 @@ pub fn City.new(take places: List<Place>) -> City {
   }))
 
   entries = gather_slips(places)
-  City { budget, limits, place_names, projects, entries, positions_by_name, positions_by_place }
+  City { budget, limits, places: metas, projects, entries, positions_by_name, positions_by_place }
 }
 
 fn check_agreement(first: Meta, second: Meta) {
@@ -82,6 +89,7 @@ fn match_projects(places: [Place]) -> List<Project> {
       }
 
       project.sources.push(Source { place_name, number: listing.number })
+      for detail in listing.details { project.details.push_unique(detail) }
     }
   }
 

@@ -1,12 +1,15 @@
 // Writes the whole election and its outcome as one file.
 import csv
 import ./ballots { Refusal, Verdict }
-import ./city { City }
+import ./city { City, Entry }
 import ./election { Outcome }
-import ./funding { Award }
+import ./funding { Award, Candidate }
+import ./meta { Meta }
+import ./sheet { Detail }
 import ./slate { Slate }
 
-type Rows = List<List<Text>>
+// The cells are for the section's own columns, and the details go in further ones.
+data Row { cells: List<Text>, details: List<Detail> = [] }
 
 const project_columns: List<Text> = ["project_id", "name", "cost", "votes", "selected", "listed_as"]
 const change_columns: List<Text> = ["project_id", "name", "cost", "action", "into", "listed_as"]
@@ -15,9 +18,11 @@ const refusal_columns: List<Text> = ["polling_place", "line", "voter_id", "reaso
 
 pub fn render(city: City, slate: Slate, outcome: Outcome) -> Text {
   BallotRows { counted, refused } = take ballot_rows(city, outcome.verdicts)
+  own_settings = meta_rows(city, outcome)
+  settings = own_settings + carried_settings(city.places, own_settings.map(row => row[0]))
 
   var file = ""
-  add_section(edit file, "META", ["key", "value"], meta_rows(city, outcome))
+  add_section(edit file, "META", ["key", "value"], settings.map(cells => Row { cells }))
   add_section(edit file, "PROJECTS", project_columns, project_rows(city, outcome.awards))
   add_section(edit file, "CHANGES", change_columns, change_rows(city, slate))
   add_section(edit file, "VOTES", vote_columns, counted)
@@ -25,10 +30,32 @@ pub fn render(city: City, slate: Slate, outcome: Outcome) -> Text {
   file
 }
 
-fn add_section(edit file: Text, heading: Str, columns: [Text], rows: Rows) {
+fn add_section(edit file: Text, heading: Str, columns: [Text], rows: [Row]) {
+  var carried = Set<Text>()
+  for row in rows {
+    for detail in row.details { carried.add(detail.name) }
+  }
+
   add_row(edit file, [heading])
-  add_row(edit file, columns)
-  for row in rows { add_row(edit file, row) }
+  add_row(edit file, header(columns, carried.keys()))
+  for row in rows {
+    add_row(edit file, row.cells + carried.map(name => row.detail(name)))
+  }
+}
+
+fn header(take columns: List<Text>, carried: [Text]) -> List<Text> {
+  for wanted in carried {
+    var name = wanted
+    while columns.has(name) { name = "local_{name}" }
+    columns.push(name)
+  }
+
+  columns
+}
+
+// A project has several values if its polling places describe it differently.
+fn Row.detail(self, name: Str) -> Text {
+  @details.filter(detail => detail.name == name).map(detail => detail.value).join(" | ")
 }
 
 const formula_signs = ascii_set("=+-@")
@@ -46,11 +73,11 @@ fn add_row(edit file: Text, row: [Text]) {
 }
 
 // A project's number in the merged file.
-pub fn project_id(project: Size) -> Text { "{project + 1}" }
+fn project_id(project: Size) -> Text { "{project + 1}" }
 
-fn meta_rows(city: City, outcome: Outcome) -> Rows {
-  var rows: Rows = [
-    ["polling_places", city.place_names.join(",")],
+fn meta_rows(city: City, outcome: Outcome) -> List<List<Text>> {
+  var rows: List<List<Text>> = [
+    ["polling_places", city.places.map(place => place.place_name).join(",")],
     ["vote_type", "approval"],
     ["rule", "greedy"],
     ["budget", "{city.budget}"],
@@ -69,46 +96,46 @@ fn meta_rows(city: City, outcome: Outcome) -> Rows {
   rows
 }
 
-fn project_rows(city: City, awards: [Award]) -> Rows {
+// A setting that every place shares is written once. Any other is written under its place's name.
+fn carried_settings(places: [Meta], taken_keys: [Text]) -> List<List<Text>> {
+  var rows = Set<List<Text>>()
+  for place in places {
+    for detail in place.details {
+      is_shared = places.all(other => other.details.has(detail)) and not taken_keys.has(detail.name)
+      key = if is_shared { detail.name } else { "{place.place_name}:{detail.name}" }
+      rows.add([key, detail.value])
+    }
+  }
+
+  rows.keys().sorted()
+}
+
+fn project_rows(city: City, awards: [Award]) -> List<Row> {
   awards.map(award => {
-    funding.Candidate { project, votes, cost } = award.candidate
-    name = city.projects[project].name
-    [
-      project_id(project),
-      name,
-      "{cost}",
-      "{votes}",
-      "{Int(award.is_funded)}",
-      listed_as(city, project),
-    ]
+    Candidate { project, votes, cost } = award.candidate
+    project_row(city, project, ["{cost}", "{votes}", "{Int(award.is_funded)}"])
   })
 }
 
-fn change_rows(city: City, slate: Slate) -> Rows {
-  var rows: Rows = []
+fn change_rows(city: City, slate: Slate) -> List<Row> {
+  var rows = List<Row>()
   for project, heir in slate.heirs {
     if slate.is_standing(project) { continue }
     action = if heir is none { "withdrawn" } else { "merged" }
     into = heir.map(project_id) else ""
-    listed = city.projects[project]
-    rows.push([
-      project_id(project),
-      listed.name,
-      "{listed.cost}",
-      action,
-      into,
-      listed_as(city, project),
-    ])
+    rows.push(project_row(city, project, ["{city.projects[project].cost}", action, into]))
   }
 
   rows
 }
 
-fn listed_as(city: City, project: Size) -> Text {
-  city.projects[project].sources.map(source => "{source.place_name}:{source.number}").join(",")
+fn project_row(city: City, project: Size, results: [Text]) -> Row {
+  listed = city.projects[project]
+  listed_as = listed.sources.map(source => "{source.place_name}:{source.number}").join(",")
+  Row { cells: [project_id(project), listed.name] + results + [listed_as], details: listed.details }
 }
 
-data BallotRows { counted: Rows = [], refused: Rows = [] }
+data BallotRows { counted: List<Row> = [], refused: List<Row> = [] }
 
 fn ballot_rows(city: City, verdicts: [Verdict]) -> BallotRows {
   require verdicts.size == city.entries.size
@@ -117,14 +144,14 @@ fn ballot_rows(city: City, verdicts: [Verdict]) -> BallotRows {
 
   var rows = BallotRows {}
   for at, verdict in verdicts {
-    entry = city.entries[at]
-    (place_name, line, voter_id) =
-      (city.place_names[entry.place], "{entry.slip.line}", entry.slip.voter_id)
+    Entry { place, slip } = city.entries[at]
+    origin: List<Text> = [city.places[place].place_name, "{slip.line}", slip.voter_id]
     match verdict {
-      :counted(projects) =>
-        rows.counted.push([place_name, line, voter_id, projects.sorted().map(project_id).join(",")])
-      :refused(refusal) =>
-        rows.refused.push([place_name, line, voter_id, reason(refusal), entry.slip.text])
+      :counted(projects) => {
+        vote = projects.sorted().map(project_id).join(",")
+        rows.counted.push(Row { cells: origin + [vote], details: slip.details })
+      }
+      :refused(refusal) => rows.refused.push(Row { cells: origin + [reason(refusal), slip.text] })
     }
   }
 

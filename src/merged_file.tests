@@ -1,3 +1,4 @@
+import ./place
 import ./samples { sample_place }
 
 // A is merged into B, and C is withdrawn.
@@ -50,4 +51,55 @@ test "the file has every project and every ballot" {
 
 test "a spreadsheet won't run a ballot's text" {
   expect csv.rows(rendered("=1+1;6"), ';').has(["Sul", "14", "'=1+1", "4"])
+}
+
+fn detailed_place(name: Str, category: Str, extra_column: Str) -> place.Place {
+  place.parse("""
+    META
+    key;value
+    subunit;{name}
+    budget;100
+    country;Brazil
+    clerk;Clerk of {name}
+    rule;unknown
+    PROJECTS
+    project_id;name;cost;votes;category
+    1;Praça;10;99;{category}
+    VOTES
+    voter_id;{extra_column};vote
+    ana;34;1
+    """)
+}
+
+test "other settings and columns are carried over, and never clash with the file's own" {
+  city = City([
+    detailed_place("Centro", "parks", "age"),
+    detailed_place("Norte", "parks", "line"),
+    detailed_place("Sul", "leisure", "age"),
+  ])
+  slate = Slate(city.listed_costs())
+  file = render(city, slate, city.election(slate, :local).count())
+  expect file.ends_with("""
+    min_length_as_cast;1
+    Centro:clerk;Clerk of Centro
+    Centro:rule;unknown
+    Norte:clerk;Clerk of Norte
+    Norte:rule;unknown
+    Sul:clerk;Clerk of Sul
+    Sul:rule;unknown
+    country;Brazil
+    PROJECTS
+    project_id;name;cost;votes;selected;listed_as;category
+    1;Praça;10.00;3;1;Centro:1,Norte:1,Sul:1;parks | leisure
+    CHANGES
+    project_id;name;cost;action;into;listed_as
+    VOTES
+    polling_place;line;voter_id;vote;age;local_line
+    Centro;13;ana;1;34;
+    Norte;13;ana;1;;34
+    Sul;13;ana;1;34;
+    REFUSED
+    polling_place;line;voter_id;reason;as_sent
+
+    """)
 }

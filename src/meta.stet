@@ -1,7 +1,7 @@
 // Reads the META section of a polling place's file, which has its settings.
 import ./limits { Limits }
 import ./money { Amount }
-import ./sheet { Line, Mistake, Table }
+import ./sheet { Detail, Line, Mistake, Table }
 
 pub data Meta {
   place_name: Text,
@@ -10,6 +10,7 @@ pub data Meta {
   // How many rows the other sections should have, if the file says.
   project_count: Size?,
   ballot_count: Size?,
+  details: List<Detail>,
 }
 
 pub fn parse(section: [Line]) -> Meta {
@@ -32,7 +33,8 @@ pub fn parse(section: [Line]) -> Meta {
     }
   }
 
-  Meta { place_name, budget, limits, project_count, ballot_count }
+  details = unread.settings.map((name, setting) => Detail { name, value: setting.value })
+  Meta { place_name, budget, limits, project_count, ballot_count, details }
 }
 
 data Setting { line: Size, value: Text }

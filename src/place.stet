@@ -3,25 +3,37 @@ import unicode
 import ./ballots { Damage }
 import ./meta { Meta }
 import ./money { Amount }
-import ./sheet { Line, Mistake, Table }
+import ./sheet { Detail, Line, Mistake, Table }
 
 pub data Place { meta: Meta, listings: List<Listing>, slips: List<Slip> }
 
 // A project as this place lists it, under its own number.
-pub data Listing { number: Text, name: Text, cost: Amount }
+pub data Listing { number: Text, name: Text, cost: Amount, details: List<Detail> = [] }
 
 // One row of VOTES, with its line's number and text.
-pub data Slip { line: Size, text: Text, voter_id: Text = "", marks: Marks }
+pub data Slip {
+  line: Size,
+  text: Text,
+  voter_id: Text = "",
+  marks: Marks,
+  details: List<Detail> = [],
+}
 
 // The choices are positions in the place's listings.
 pub type Marks = choices(List<Size>) | spoiled(Damage)
+
+const project_columns: [Str] = ["project_id", "name", "cost"]
+const vote_columns: [Str] = ["voter_id", "vote"]
+
+// A place's own results, which the citywide ones replace.
+const result_columns: [Str] = ["votes", "score", "selected"]
 
 pub fn parse(file: [u8]) -> Place {
   lines = sheet.lines(file)
   sections = sheet.sections(lines, ["META", "PROJECTS", "VOTES"])
   settings = meta.parse(sections[0])
   listings = parse_listings(sections[1])
-  slips = parse_slips(Table(sections[2], ["voter_id", "vote"]), listings)
+  slips = parse_slips(Table(sections[2], vote_columns), listings)
 
   check_count("num_projects", settings.project_count, listings.size)
   check_count("num_votes", settings.ballot_count, slips.size)
@@ -36,7 +48,7 @@ fn check_count(key: Str, declared: Size?, found: Size) {
 }
 
 fn parse_listings(section: [Line]) -> List<Listing> {
-  rows = Table(section, ["project_id", "name", "cost"])
+  rows = Table(section, project_columns)
   var listings = List<Listing>(), numbers = Set<Text>(), names = Set<Text>()
   for line in rows.lines {
     row = rows.row(line)
@@ -45,7 +57,10 @@ fn parse_listings(section: [Line]) -> List<Listing> {
     if number.has(',') { fail line.mistake("a project_id can't have a comma") }
     if not numbers.add(number) { fail line.mistake("two projects have the number {number}") }
     if not names.add(name_key(name)) { fail line.mistake("two projects are named \"{name}\"") }
-    listings.push(Listing { number, name, cost: sheet.amount(row.cell("cost"), line.number) })
+
+    cost = sheet.amount(row.cell("cost"), line.number)
+    details = row.details(except: project_columns + result_columns)
+    listings.push(Listing { number, name, cost, details })
   }
 
   listings
@@ -82,7 +97,8 @@ fn parse_slip(rows: Table, line: Line, positions: Map<Text, Size>) -> Slip {
     parse_vote(row.cell("vote"), positions)
   }
 
-  Slip { line: line.number, text: line.text, voter_id, marks }
+  details = row.details(except: vote_columns)
+  Slip { line: line.number, text: line.text, voter_id, marks, details }
 }
 
 fn parse_vote(vote: Str, positions: Map<Text, Size>) -> Marks {

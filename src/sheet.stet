@@ -108,6 +108,20 @@ pub fn Row.cell(self, column: Str) -> Str {
   }
 }
 
+// A setting or a cell that plays no part in the count, but is carried into the merged file.
+pub data Detail { name: Text, value: Text }
+
+// Returns the cells that aren't empty, in the named columns other than these.
+pub fn Row.details(self, except: [Str]) -> List<Detail> {
+  var details = List<Detail>()
+  for at, value in @cells {
+    name = @columns[at]
+    if value != "" and name != "" and not except.has(name) { details.push(Detail { name, value }) }
+  }
+
+  details
+}
+
 pub fn amount(cell: Str, line: Size) -> Amount {
   money.parse(cell) else fail Mistake { line, message: "\"{cell}\" isn't an amount in reais" }
 }

@@ -11,7 +11,7 @@ pub fn render(city: City, outcome: Outcome) -> Text {
   for award in outcome.awards {
     Candidate { project, votes, cost } = award.candidate
     listed = city.projects[project]
-    places = "{listed.sources.size} of {city.place_names.size}"
+    places = "{listed.sources.size} of {city.places.size}"
     rows.push([listed.name, places, "{votes}", money.show(cost), describe(award)])
   }
 
