@@ -1,4 +1,5 @@
 // Puts the polling places together, with one list of projects for them all.
+import text_search
 import ./ballots { Ballot, Paper, Voter }
 import ./election { Election }
 import ./limits { Limits }
@@ -44,7 +45,7 @@ pub fn City.new(take places: List<Place>) -> City {
     result.entries.size == (old places).sum(place => place.slips.size)
   }
 
-  places.sort_by(place => name_key(place.meta.place_name))
+  places.sort_by(place => alphabetical(place.meta.place_name))
   for at in 1..places.size { check_agreement(places[at - 1].meta, places[at].meta) }
   (budget, limits) = (places[0].meta.budget, places[0].meta.limits)
   metas = places.map(place => place.meta)
@@ -58,6 +59,12 @@ pub fn City.new(take places: List<Place>) -> City {
 
   entries = gather_slips(places)
   City { budget, limits, places: metas, projects, entries, positions_by_name, positions_by_place }
+}
+
+// Sorts Área before Zona. Accents only decide between names that are otherwise the same.
+fn alphabetical(name: Str) -> (Text, Text) {
+  key = name_key(name)
+  (text_search.fold(key), key)
 }
 
 fn check_agreement(first: Meta, second: Meta) {
@@ -93,7 +100,7 @@ fn match_projects(places: [Place]) -> List<Project> {
     }
   }
 
-  by_name.values().sorted_by(project => name_key(project.name))
+  by_name.values().sorted_by(project => alphabetical(project.name))
 }
 
 fn gather_slips(take places: List<Place>) -> List<Entry> {

@@ -43,3 +43,8 @@ test "places must agree on the budget, the limits and each cost" {
     message: "\"Creche\" costs R$ 10,00 in Centro, but R$ 11,00 in Sul",
   }
 }
+
+test "accents don't send a name to the end of the alphabet, where it would lose ties" {
+  city = City([sample_place("Sul", "1;Zona;1\n2;Área;1\n3;Asfalto;1\n4;area;1")])
+  expect city.projects.map(project => project.name) == ["area", "Área", "Asfalto", "Zona"]
+}
