@@ -24,3 +24,25 @@
 4. A withdrawn project gets no votes and no money, and my other choices still count.
 5. A ballot that broke the voting limits isn't counted, and nobody is counted twice.
 6. A project is never passed over while there's money for it at its turn, in order of votes.
+
+## Other rules
+- A ballot is refused whole if its row can't be read, has no voter id, repeats a project or has a
+  number that its place doesn't list. Any other mistake in a file stops the run, and nothing is saved.
+- A ballot is refused if all of its projects were withdrawn. A blank one counts if `min_length` is 0.
+- A voter's first ballot within the limits is their only one. With `--citywide-ids`, "first" goes by
+  the places' names, so the order of the files never matters.
+- Voter ids and project numbers are compared as they're written, so 07 isn't 7.
+- Accents tell names apart, so Praça isn't Praca. One place can't list the same name twice, and two
+  files can't name the same place.
+- A project with no votes isn't funded.
+- A merged project keeps the name of the one that it was merged into. Withdrawing it withdraws all
+  of its parts. The delegates' list can't name a project that an earlier row removed.
+- An amount is never rounded. A dot before three digits marks thousands, so 150.000 is 150 thousand.
+- A file is rejected if its `vote_type` is set to anything but `approval`, or if it has a `min_` or
+  `max_` setting that the program doesn't know, since that limit would go unchecked.
+- Blank rows are skipped, and a row may leave off empty cells at its end.
+- Other settings and named columns are carried into the merged file, except for a place's own `votes`,
+  `score` and `selected`. A setting that the places don't all share, or whose key is taken, becomes
+  `PLACE:key`, and a column whose name is taken gets `local_` before it.
+- In the merged file, text that a spreadsheet would run as a formula gets a `'` before it.
+- `--out` can't be one of the inputs, and a merged file can't be used as a polling place's.

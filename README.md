@@ -2,3 +2,89 @@
 
 Combines participatory budgeting files from several polling places, carries the votes across merged
 and withdrawn projects, and works out what gets funded.
+
+    stet release -o out/ballot-merge
+    out/ballot-merge example/*.pb --changes example/changes.csv --out merged.csv
+
+That builds the program, saves a file like [example/merged.csv](example/merged.csv), and prints this
+on standard error:
+
+    Project                    Places  Votes           Cost  Result
+    Asfalto da Rua das Flores  1 of 2      5  R$ 270.000,00  funded
+    Creche do Morro Alto       2 of 2      3  R$ 260.000,00  too little money left
+    Iluminação da Praça        2 of 2      2   R$ 45.000,50  funded
+    Ponte do Córrego           1 of 2      1  R$ 184.999,50  funded
+
+    Ballots: 7 counted, 4 refused
+    Funded: R$ 500.000,00 of R$ 500.000,00, leaving R$ 0,00
+
+Without `--out`, the merged file is printed. Add `--citywide-ids` if a `voter_id` means the same
+person at every polling place, so that nobody is counted at two of them.
+
+The exit code is 0 if the count was made, even with refused ballots. It's 1 for a mistake in a file
+or files that disagree, 2 for a bad command line or an unreadable file, and 3 if the output can't be
+written.
+
+## A polling place's file
+It's UTF-8, with semicolons between cells and one row on each line, like
+[example/centro.pb](example/centro.pb). Each section has a heading and then a header row.
+
+| Section | Columns |
+|-|-|
+| `META` | `key`, `value` |
+| `PROJECTS` | `project_id`, `name`, `cost` |
+| `VOTES` | `voter_id`, and `vote`, which is project numbers with commas between them |
+
+| Key in `META` | Meaning |
+|-|-|
+| `subunit` | The polling place's name. Required. |
+| `budget` | The whole city's budget. Required. |
+| `min_length`, `max_length` | How many projects a ballot may choose. By default, one or more. |
+| `min_sum_cost`, `max_sum_cost` | What a ballot's projects may cost together. |
+| `num_projects`, `num_votes` | If given, the file must have that many rows. |
+
+Amounts can be written as `1234.50`, `1234,50` or `R$ 1.234,50`.
+
+**Projects are matched across places by name,** ignoring case and extra spaces. All the files must
+agree on the budget, the limits and each project's cost. If the summary shows a project at fewer
+places than you expect, look for a second spelling of it.
+
+## The delegates' list
+It names projects, and is applied from top to bottom.
+
+    action;project;into;cost
+    merged;Drenagem da Rua das Flores;Asfalto da Rua das Flores;270.000,00
+    withdrawn;Quadra Coberta
+
+`cost` is what the two cost together. If it's empty, their costs are added.
+
+## The count
+Each ballot is checked against the limits as it was cast, and then its votes are carried across the
+changes. Projects are funded in order of votes, and one that doesn't fit in what's left is passed
+over. A tie goes to the cheaper project, and then by name. [NOTES.md](NOTES.md) has the finer rules.
+
+| Section of the merged file | What it lists |
+|-|-|
+| `META` | The settings and totals. |
+| `PROJECTS` | The projects that stand, with citywide numbers, from first to last. `selected` is 1 if funded. |
+| `CHANGES` | The other projects, and where their votes went. |
+| `VOTES` | Each counted ballot, in citywide numbers, with the place and line that it came from. |
+| `REFUSED` | Each other ballot, with the reason and its row as it was sent. |
+
+In a spreadsheet, import the `vote` column as text, or `2,10` may become a number.
+
+## What's proved, and what's tested
+These are proved of the count, for any projects and ballots that it's given:
+- The funded projects never cost more than the budget.
+- Projects are taken in order of votes, and each is funded just if it has a vote and fits in what's
+  left. What remains at the end couldn't pay for any unfunded project that has votes.
+- A voter's first ballot within the limits gives exactly one vote to each standing project that it
+  chose, or chose any part of. No other ballot gives any.
+- A project that was withdrawn, or merged into another, gets no votes and no money of its own.
+- Every ballot is either counted or refused with a reason, and no voter is counted twice.
+
+What comes before and after the count is only tested: reading the files and the delegates' list,
+telling which projects and voters are the same, giving the right reason for a refusal, and writing
+the results. The tests compare the whole command with a separate, plain count of generated
+elections. They also check that a crash leaves either the old merged file or the new one, and count
+half a million ballots, which takes about a second and 300 MB.
