@@ -29,7 +29,12 @@ pub spec fn Election.supporters(self, project: Size) -> Int {
 
 pub fn Election.count(self) -> Outcome {
   claim result.verdicts.size == @ballots.size
+  claim every at, verdict in result.verdicts {
+    is_entitled(@ballots, at, @paper) == (verdict is :counted(_) | :refused(:all_withdrawn))
+  }
+
   claim funding.cents_spent(result.awards) <= @budget.units
+  claim funding.is_ranked(result.awards) and funding.is_funded_in_turn(result.awards, @budget)
 
   // Every project that stands is in the running just once, and no other is.
   claim every project: Size {

@@ -14,21 +14,28 @@ pub spec fn outranks(a: Candidate, b: Candidate) -> Bool {
   if a.cost != b.cost { a.cost < b.cost } else { a.project < b.project }
 }
 
+pub spec fn is_ranked(awards: [Award]) -> Bool {
+  every later in 0..awards.size {
+    every earlier in 0..later {
+      not outranks(awards[later].candidate, awards[earlier].candidate)
+    }
+  }
+}
+
+// A project is funded just if it has a vote, and fits in what those ahead of it have left.
+pub spec fn is_funded_in_turn(awards: [Award], budget: Amount) -> Bool {
+  every at, award in awards {
+    award.is_funded
+      == (award.candidate.votes > 0
+        and cents_spent(awards[..at]) + award.candidate.cost.units <= budget.units)
+  }
+}
+
 // Returns an award for each candidate, from first place to last.
 pub fn fund(candidates: [Candidate], budget: Amount) -> List<Award> {
   claim is_permutation(result.map(award => award.candidate), candidates)
-  claim every later in 0..result.size {
-    every earlier in 0..later {
-      not outranks(result[later].candidate, result[earlier].candidate)
-    }
-  }
-
-  // A project is funded just if it has a vote, and fits in what those ahead of it have left.
-  claim every at, award in result {
-    award.is_funded
-      == (award.candidate.votes > 0
-        and cents_spent(result[..at]) + award.candidate.cost.units <= budget.units)
-  }
+  claim is_ranked(result)
+  claim is_funded_in_turn(result, budget)
 
   // The city never overspends, and never keeps money that would pay for a project with votes.
   claim cents_spent(result) <= budget.units
