@@ -48,3 +48,37 @@ test "accents don't send a name to the end of the alphabet, where it would lose 
   city = City([sample_place("Sul", "1;Zona;1\n2;Área;1\n3;Asfalto;1\n4;area;1")])
   expect city.projects.map(project => project.name) == ["area", "Área", "Asfalto", "Zona"]
 }
+
+const four_names: [Str] = ["Água Branca", "Centro", "Norte", "Sul"]
+
+test "any one of several places is caught if its budget or a limit differs" {
+  odd_name = each(four_names)
+  odd_settings = each(
+    "budget;99,99",
+    "budget;100\nmin_length;0",
+    "budget;100\nmax_length;9",
+    "budget;100\nmin_sum_cost;0,01",
+    "budget;100\nmax_sum_cost;100",
+  )
+  places = four_names.map(name => {
+    sample_place(name, "", settings: if name == odd_name { odd_settings } else { "budget;100" })
+  })
+
+  expect City(places) fails Conflict { .. }
+}
+
+test "any one of several places is caught if it's sent again, however it's spelled" {
+  again = each("ÁGUA BRANCA", "A\u{301}gua\u{a0} branca", "Centro", "norte", "Sul")
+  var places = (four_names + ["Agua Branca"]).map(name => sample_place(name, ""))
+  expect City(places).places.size == 5
+  places.insert(each(0..=5), sample_place(again, ""))
+  expect City(places) fails Conflict { .. }
+}
+
+test "with citywide ids, a voter's ballot at Água Branca comes before the one at Centro" {
+  agua = sample_place("Água Branca", "1;Creche;10", "ana;1")
+  city = City(if each(true, false) { [centro(), agua] } else { [agua, centro()] })
+  expect city.places.map(place => place.place_name) == ["Água Branca", "Centro"]
+  expect city.election(Slate(city.listed_costs()), :citywide).count().verdicts
+    == [:counted([0]), :refused(:already_voted)]
+}

@@ -49,6 +49,19 @@ test "the file has every project and every ballot" {
     """
 }
 
+test "each limit is written under its own key" {
+  settings = "budget;100\nmin_length;2\nmax_length;3\nmin_sum_cost;0,01\nmax_sum_cost;50"
+  city = City([sample_place("Sul", "", settings: settings)])
+  slate = Slate([])
+  expect render(city, slate, city.election(slate, :local).count()).contains("""
+    min_length_as_cast;2
+    max_length_as_cast;3
+    min_sum_cost_as_cast;0.01
+    max_sum_cost_as_cast;50.00
+    PROJECTS
+    """)
+}
+
 test "a spreadsheet won't run a ballot's text" {
   expect csv.rows(rendered("=1+1;6"), ';').has(["Sul", "14", "'=1+1", "4"])
 }
