@@ -1,8 +1,11 @@
 // These tests run the real main on a simulated machine.
+import csv
+import random
 import server/scenarios {
   CommandResult, check_all_or_nothing, check_concurrent, read_file, run_command, write_file,
 }
-import ./model { Expected, Poll }
+import ./model
+import ./polls { Poll }
 
 const centro: Str = embed "../example/centro.pb"
 const ribeira: Str = embed "../example/ribeira.pb"
@@ -79,25 +82,17 @@ test "two runs at once act as if one ran after the other" with scenarios {
   with_tool(() => check_concurrent("centro --out out", "ribeira --out out"))
 }
 
-// Returns the first few cells of each row in a section of the merged file.
-fn rows_of(file: Str, heading: Str, cell_count: Size) -> List<Text> {
-  (_, some(rest)) = file.cut_text("\n{heading}\n") else panic("a section is missing")
-  lines = rest.lines()
-  end = lines.find_where(line => not line.has(';')) else lines.size
-  lines[1..end].map(line => line.split(';').list().first_items(cell_count).join(";"))
-}
-
-test "the merged file agrees with a plain count" (poll: Poll) with scenarios {
+test "the merged file agrees with a plain count" (poll: Poll, seed: u8) with scenarios {
   with_tool(() => {
-    for (name, contents) in poll.place_files() { write_file(name, contents) }
-    write_file("list", poll.changes_file())
+    var sites = poll.sites(), rng = random.new(seed)
+    rng.shuffle(edit sites)
+    for site in sites { write_file(site.name, poll.place_file(site)) }
+    write_file("list", model.changes_file(poll))
+
     flag = if poll.citywide_ids { " --citywide-ids" } else { "" }
-    result = run_command("sul centro --changes list{flag}")
+    result = run_command("{sites.map(site => site.name).join(" ")} --changes list{flag}")
     expect result.exit_code == 0
-    expect poll.expected() == Expected {
-      projects: rows_of(result.stdout, "PROJECTS", 5),
-      votes: rows_of(result.stdout, "VOTES", 4),
-      refused: rows_of(result.stdout, "REFUSED", 4),
-    }
+    expect csv.rows(result.stdout, ';') == model.merged_rows(poll)
+    expect result.stderr.ends_with(model.totals(poll))
   })
 }

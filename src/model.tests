@@ -1,71 +1,36 @@
 // A slow, plain count of a small election, written from SPEC.md and NOTES.md. It calls none of the
 // program's code. main.tests compares the two on generated elections.
+import ./polls { Poll, Site, Station, Vote, Work, name_of, quoted }
 
-type Work = Int where 0 <= it <= 4
-type Cents = Int where 0 <= it <= 9
-type Few = Int where 0 <= it <= 3
-
-// Work 4 isn't listed anywhere.
-const names: List<Text> = ["A", "B", "C", "D"]
-
-type Site = centro | sul
-type Decision = merge(Work, Work, Cents?) | withdraw(Work)
-data Vote { site: Site, voter: Few, marks: (Work?, Work?, Work?) }
-
-pub data Poll {
-  costs: [Cents; 4],
-  half_budget: Cents,
-  min_length: Few,
-  spare_length: Few,
-  half_max_cost: Cents,
-  citywide_ids: Bool,
-  decisions: List<Decision>,
-  votes: List<Vote>,
-}
+type Rows = List<List<Text>>
 
 // A project that stands, and the listed ones that it's made of.
-data Group { leader: Work, parts: List<Work>, cost: Int, votes: Int = 0 }
+data Group { leader: Work, parts: List<Work>, cost: Int, votes: Int = 0, is_funded: Bool = false }
 
-fn reais(cents: Int) -> Text { "0.{cents.zero_pad(2)}" }
+// The groups are from first place to last.
+data Count { groups: List<Group>, counted: Rows, refused: Rows }
 
-fn number_at(site: Site, work: Int) -> Int {
-  if site is :centro { work } else { 4 - work }
+fn sites_listing(poll: Poll, work: Work) -> List<Site> {
+  poll.sites().filter(site => poll.station(site).lists(work))
 }
 
-fn Vote.works(self) -> List<Work> { [@marks.0, @marks.1, @marks.2].filter_map(mark => mark) }
-
-pub fn Poll.place_files(self) -> List<(Text, Text)> {
-  Site.all.map(site => (Text(site.name), @place_file(site)))
-}
-
-fn Poll.place_file(self, site: Site) -> Text {
-  var file = "META\nkey;value\nsubunit;{site.name}\nbudget;{reais(2 * @half_budget)}\n"
-  file += "min_length;{@min_length}\nmax_length;{@min_length + @spare_length}\n"
-  file += "max_sum_cost;{reais(2 * @half_max_cost)}\nPROJECTS\nproject_id;cost;name\n"
-  for work in if site is :centro { [0, 1, 2, 3] } else { [2, 0, 3, 1] } {
-    file += "{number_at(site, work)};{reais(@costs[work])};{names[work]}\n"
-  }
-
-  file += "VOTES\nvoter_id;vote\n"
-  for vote in @votes.filter(vote => vote.site == site) {
-    file += "{vote.voter};{vote.works().map(work => "{number_at(site, work)}").join(",")}\n"
-  }
-
-  file
+fn listed_works(poll: Poll) -> List<Work> {
+  works: List<Work> = [0, 1, 2, 3, 4]
+  works.filter(work => not sites_listing(poll, work).is_empty())
 }
 
 // Returns the delegates' list, without the decisions that make no sense, and what it leaves.
-fn Poll.decide(self) -> (Text, List<Group>) {
+fn decide(poll: Poll) -> (Text, List<Group>) {
   var list = "action;project;into;cost\n", groups = List<Group>()
-  for work in 0..4 {
-    groups.push(Group { leader: work, parts: [work], cost: @costs[work] })
+  for work in listed_works(poll) {
+    groups.push(Group { leader: work, parts: [work], cost: poll.costs[work] })
   }
 
-  for decision in @decisions {
+  for decision in poll.decisions {
     match decision {
       :withdraw(work) => {
         _ = groups.remove(groups.find_where(group => group.leader == work) else continue)
-        list += "withdrawn;{names[work]}\n"
+        list += "withdrawn;{quoted(name_of(work, false))}\n"
       }
       :merge(work, into, cost) => {
         first = groups.first_where(group => group.leader == work) else continue
@@ -77,7 +42,8 @@ fn Poll.decide(self) -> (Text, List<Group>) {
         }
 
         groups = groups.filter(group => group.leader != work and group.leader != into) + [both]
-        list += "merged;{names[work]};{names[into]};{cost.map(cents => reais(cents)) else ""}\n"
+        names = "{quoted(name_of(work, true))};{quoted(name_of(into, false))}"
+        list += "merged;{names};{cost.map(amount => poll.reais(amount, :grouped)) else ""}\n"
       }
     }
   }
@@ -85,78 +51,161 @@ fn Poll.decide(self) -> (Text, List<Group>) {
   (list, groups)
 }
 
-pub fn Poll.changes_file(self) -> Text { @decide().0 }
+pub fn changes_file(poll: Poll) -> Text { decide(poll).0 }
 
-fn Poll.fault_in(self, site: Site, works: [Work]) -> Text? {
-  if works.has(4) {
-    return "its polling place has no project {number_at(site, 4)}"
+fn fault_in(poll: Poll, station: Station, vote: Vote) -> Text? {
+  match vote.mishap() {
+    some(:open_quote) => return "its row can't be read: a quote isn't closed"
+    some(:extra_cell) => return "its row can't be read: it has more cells than the header"
+    some(:no_voter_id) => return "it has no voter_id"
+    else => {}
+  }
+
+  works = vote.works()
+  if works.first_where(work => not station.lists(work)) is some(work) {
+    return "its polling place has no project {station.number_of(work)}"
   }
 
   if works.any(work => works.count(other => other == work) > 1) {
     return "it chooses a project more than once"
   }
 
-  if works.size < @min_length { return "it chooses fewer projects than min_length" }
-  if works.size > @min_length + @spare_length { return "it chooses more projects than max_length" }
-  if works.sum(work => @costs[work]) > 2 * @half_max_cost {
+  if works.size < (poll.min_length else 1) { return "it chooses fewer projects than min_length" }
+  if poll.max_length() is some(most) and works.size > most {
+    return "it chooses more projects than max_length"
+  }
+
+  cost = works.sum(work => poll.costs[work])
+  if cost < (poll.min_cost else 0) { return "its projects cost less than min_sum_cost" }
+  if poll.max_cost() is some(most) and cost > most {
     return "its projects cost more than max_sum_cost"
   }
 
   none
 }
 
-// The leading cells of each row in three sections of the merged file.
-pub data Expected { projects: List<Text> = [], votes: List<Text> = [], refused: List<Text> = [] }
-
-const first_ballot_line = 16
-
-pub fn Poll.expected(self) -> Expected {
-  var groups = @decide().1, expected = Expected {}, have_voted = List<Text>()
-  for site in Site.all {
-    for at, vote in @votes.filter(vote => vote.site == site) {
+fn count(poll: Poll) -> Count {
+  var groups = decide(poll).1, have_voted = List<Text>()
+  var counted: Rows = [], refused: Rows = []
+  for site in poll.sites() {
+    station = poll.station(site)
+    for at, vote in station.votes {
+      if vote.mishap() == :blank_row { continue }
       works = vote.works()
-      origin = "{site.name};{first_ballot_line + at};{vote.voter}"
-      person = if @citywide_ids { "{vote.voter}" } else { "{site.name} {vote.voter}" }
-      var fault = @fault_in(site, works)
+      person = if poll.citywide_ids { "{vote.voter}" } else { "{site.name} {vote.voter}" }
+      var fault = fault_in(poll, station, vote), ids = List<Text>()
       if fault is none and have_voted.has(person) { fault = "its voter had already voted" }
-      if fault is some(reason) {
-        expected.refused.push("{origin};{reason}")
-        continue
-      }
-
-      have_voted.push(person)
-      var ids = List<Text>()
-      for edit group in groups {
-        if group.parts.any(part => works.has(part)) {
-          group.votes += 1
-          ids.push("{group.leader + 1}")
+      if fault is none {
+        have_voted.push(person)
+        for edit group in groups {
+          if group.parts.any(part => works.has(part)) {
+            group.votes += 1
+            ids.push(id_of(poll, group.leader))
+          }
         }
+
+        if ids.is_empty() and not works.is_empty() { fault = "all of its projects were withdrawn" }
       }
 
-      if ids.is_empty() and not works.is_empty() {
-        expected.refused.push("{origin};all of its projects were withdrawn")
+      voter_id = if vote.mishap() is none { vote.voter_id() } else { "" }
+      origin: List<Text> = [site.title, "{poll.first_ballot_line(site) + at}", voter_id]
+      if fault is some(reason) {
+        refused.push(origin + [reason, station.row_of(vote) + station.padding()])
       } else {
-        expected.votes.push("{origin};{ids.sorted().join(",")}")
+        counted.push(origin + [ids.sorted().join(",")])
       }
     }
   }
 
-  Expected { ..expected, projects: ranking(groups, 2 * @half_budget) }
+  Count { groups: ranked_and_funded(groups, poll.budget()), counted, refused }
 }
 
-fn ranking(take groups: List<Group>, budget: Int) -> List<Text> {
-  // Sorts are stable, so the last one matters most.
-  groups.sort_by(group => names[group.leader])
+fn ranked_and_funded(take groups: List<Group>, budget: Int) -> List<Group> {
+  // Sorts are stable, so the last one matters most. The works are in alphabetical order.
+  groups.sort_by(group => group.leader)
   groups.sort_by(group => group.cost)
   groups.sort_by(group => -group.votes)
 
-  var rows = List<Text>(), spent = 0
-  for group in groups {
-    is_funded = group.votes > 0 and spent + group.cost <= budget
-    if is_funded { spent += group.cost }
-    project = "{group.leader + 1};{names[group.leader]};{reais(group.cost)}"
-    rows.push("{project};{group.votes};{Int(is_funded)}")
+  var spent = 0
+  for edit group in groups {
+    group.is_funded = group.votes > 0 and spent + group.cost <= budget
+    if group.is_funded { spent += group.cost }
   }
 
+  groups
+}
+
+fn Count.spent(self) -> Int {
+  @groups.filter(group => group.is_funded).sum(group => group.cost)
+}
+
+fn id_of(poll: Poll, work: Work) -> Text { "{listed_works(poll).count(other => other <= work)}" }
+
+// A project is spelled as the first place to list it spells it.
+fn project_row(poll: Poll, work: Work, results: [Text]) -> List<Text> {
+  sites = sites_listing(poll, work)
+  listed_as = sites.map(site => "{site.title}:{poll.station(site).number_of(work)}").join(",")
+  [id_of(poll, work), name_of(work, poll.station(sites[0]).is_respelled)] + results + [listed_as]
+}
+
+fn meta_section(poll: Poll, outcome: Count) -> Rows {
+  var rows: Rows = [
+    ["META"],
+    ["key", "value"],
+    ["polling_places", poll.sites().map(site => site.title).join(",")],
+    ["vote_type", "approval"],
+    ["rule", "greedy"],
+    ["budget", poll.reais(poll.budget())],
+    ["funded_cost", poll.reais(outcome.spent())],
+    ["num_projects", "{outcome.groups.size}"],
+    ["num_votes", "{outcome.counted.size}"],
+    ["num_refused", "{outcome.refused.size}"],
+    ["min_length_as_cast", "{poll.min_length else 1}"],
+  ]
+  if poll.max_length() is some(most) { rows.push(["max_length_as_cast", "{most}"]) }
+  if poll.min_cost is some(least) and least > 0 {
+    rows.push(["min_sum_cost_as_cast", poll.reais(least)])
+  }
+
+  if poll.max_cost() is some(most) { rows.push(["max_sum_cost_as_cast", poll.reais(most)]) }
   rows
+}
+
+// Returns every cell of the merged file.
+pub fn merged_rows(poll: Poll) -> List<List<Text>> {
+  outcome = count(poll)
+  var rows = meta_section(poll, outcome)
+
+  rows.append([["PROJECTS"], ["project_id", "name", "cost", "votes", "selected", "listed_as"]])
+  for group in outcome.groups {
+    results = [poll.reais(group.cost), "{group.votes}", "{Int(group.is_funded)}"]
+    rows.push(project_row(poll, group.leader, results))
+  }
+
+  rows.append([["CHANGES"], ["project_id", "name", "cost", "action", "into", "listed_as"]])
+  for work in listed_works(poll) {
+    cost = poll.reais(poll.costs[work])
+    match outcome.groups.first_where(group => group.parts.has(work)) {
+      none => rows.push(project_row(poll, work, [cost, "withdrawn", ""]))
+      some(group) => if group.leader != work {
+        rows.push(project_row(poll, work, [cost, "merged", id_of(poll, group.leader)]))
+      }
+    }
+  }
+
+  rows.append([["VOTES"], ["polling_place", "line", "voter_id", "vote"]])
+  rows.extend(outcome.counted)
+  rows.append([["REFUSED"], ["polling_place", "line", "voter_id", "reason", "as_sent"]])
+  rows + outcome.refused
+}
+
+// Returns the lines that end the summary.
+pub fn totals(poll: Poll) -> Text {
+  outcome = count(poll)
+  (spent, budget) = (poll.reais(outcome.spent(), :grouped), poll.reais(poll.budget(), :grouped))
+  """
+    Ballots: {outcome.counted.size} counted, {outcome.refused.size} refused
+    Funded: {spent} of {budget}, leaving {poll.reais(poll.budget() - outcome.spent(), :grouped)}
+
+    """
 }
