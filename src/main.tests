@@ -82,10 +82,11 @@ test "two runs at once act as if one ran after the other" with scenarios {
   with_tool(() => check_concurrent("centro --out out", "ribeira --out out"))
 }
 
-test "the merged file agrees with a plain count" (poll: Poll, seed: u8) with scenarios {
+// The files are named in a random order.
+fn expect_plain_count(poll: Poll, edit rng: random.Rng) {
+  var sites = poll.sites()
+  rng.shuffle(edit sites)
   with_tool(() => {
-    var sites = poll.sites(), rng = random.new(seed)
-    rng.shuffle(edit sites)
     for site in sites { write_file(site.name, poll.place_file(site)) }
     write_file("list", model.changes_file(poll))
 
@@ -95,4 +96,15 @@ test "the merged file agrees with a plain count" (poll: Poll, seed: u8) with sce
     expect csv.rows(result.stdout, ';') == model.merged_rows(poll)
     expect result.stderr.ends_with(model.totals(poll))
   })
+}
+
+test "the merged file agrees with a plain count" (poll: Poll, seed: u32) with scenarios {
+  var rng = random.new(seed)
+  expect_plain_count(poll, edit rng)
+}
+
+test "a busy election agrees with a plain count" (poll: Poll, seed: u32) with scenarios {
+  var rng = random.new(seed)
+  busy = poll.with_crowd(edit rng)
+  expect_plain_count(busy, edit rng)
 }

@@ -1,5 +1,6 @@
 // Small elections to generate, and the files that their polling places send. model.tests counts
 // them. Neither calls any of the program's code.
+import random
 
 pub type Work = Int where 0 <= it <= 5
 pub type Digit = Int where 0 <= it <= 9
@@ -63,6 +64,23 @@ pub data Poll {
   half_spare_cost: Digit?,
   citywide_ids: Bool,
   decisions: List<Decision>,
+}
+
+// Generated polls tend to be quiet. This adds so many ballots that projects compete for the money.
+pub fn Poll.with_crowd(self, edit rng: random.Rng) -> Poll {
+  var busy = copy self
+  for edit station in busy.stations {
+    for _ in 0..rng.below(12) {
+      marks = (draw_mark(edit rng), draw_mark(edit rng), draw_mark(edit rng))
+      station.votes.push(Vote { voter: rng.below(4), marks, luck: 0 })
+    }
+  }
+
+  busy
+}
+
+fn draw_mark(edit rng: random.Rng) -> Work? {
+  if rng.chance(0.6) { rng.below(5) } else { none }
 }
 
 pub fn Vote.works(self) -> List<Work> { [@marks.0, @marks.1, @marks.2].filter_map(mark => mark) }
