@@ -12,8 +12,28 @@ pub data Line { number: Size, text: Str }
 // What a spreadsheet may put around a heading, or on a row that looks blank.
 const padding = ascii_set("; \t\r")
 
+spec fn is_blank(text: [u8]) -> Bool {
+  every byte in text { byte is ';' | ' ' | '\t' | '\r' }
+}
+
 // Returns the lines that aren't blank.
 pub fn lines(file: [u8]) -> List<Line> {
+  claim succeeds == (file.utf8() is not none)
+  claim if succeeds and file.utf8() is some(whole) {
+    every line in result {
+      whole.lines().get(line.number - 1) == line.text and not is_blank(line.text)
+    }
+  }
+
+  // No row is lost, repeated or moved.
+  claim if succeeds and file.utf8() is some(whole) {
+    every at, text in whole.lines() { is_blank(text) or result.any(line => line.number == at + 1) }
+  }
+
+  claim if succeeds {
+    every at in 1..result.size { result[at - 1].number < result[at].number }
+  }
+
   contents = file.utf8() else fail Mistake { message: "it isn't UTF-8, so save it as CSV UTF-8" }
   var filled = List<Line>()
   for at, text in contents.lines() {
@@ -40,17 +60,62 @@ fn Line.cells(self) -> List<Text> {
   cells
 }
 
+spec fn Line.is_any_heading(self, headings: [Str]) -> Bool {
+  headings.any(heading => @is_heading(heading))
+}
+
+// Whether `rows` is all that lies between the line at `start` and the next heading or the end.
+spec fn is_all_below(rows: [Line], start: Int, all: [Line], headings: [Str]) -> Bool {
+  end = start + 1 + rows.size
+  0 <= start
+    and end <= all.size
+    and rows == all[start + 1..end]
+    and (every at in start + 1..end { not all[at].is_any_heading(headings) })
+    and (end == all.size or all[end].is_any_heading(headings))
+}
+
+// Whether the heading appears just once, and `rows` is all that's below it.
+pub spec fn is_section(rows: [Line], heading: Str, all: [Line], headings: [Str]) -> Bool {
+  any start in 0..all.size {
+    is_all_below(rows, start, all, headings)
+      and every at, line in all { line.is_heading(heading) == (at == start) }
+  }
+}
+
 // Returns the lines below each of these headings, which must all appear once, in any order.
 pub fn sections(all: [Line], headings: [Str]) -> List<[Line]> {
   from all
+  claim if succeeds {
+    result.size == headings.size
+      and every at, rows in result { is_section(rows, headings[at], all, headings) }
+  }
+
+  // No row is left outside the sections.
+  claim if succeeds and headings.size > 0 {
+    every line in all {
+      line.is_any_heading(headings) or result.any(rows => rows.has(line))
+    }
+  }
 
   var starts = List<Size>()
   for at, line in all {
+    invariant every start in starts { start < at and all[start].is_any_heading(headings) }
+    invariant every done in 0..at {
+      if all[done].is_any_heading(headings) { starts.has(done) }
+    }
+
+    invariant every later in 0..starts.size {
+      every earlier in 0..later { starts[earlier] < starts[later] }
+    }
+
     if headings.any(heading => line.is_heading(heading)) { starts.push(at) }
   }
 
   var found = List<[Line]>()
-  for heading in headings {
+  for done, heading in headings {
+    invariant found.size == done
+    invariant every at, rows in found { is_section(rows, headings[at], all, headings) }
+
     own = starts.filter(at => all[at].is_heading(heading))
     start = own.first() else fail Mistake { message: "there's no {heading} section" }
     if own.size > 1 {
@@ -58,11 +123,43 @@ pub fn sections(all: [Line], headings: [Str]) -> List<[Line]> {
     }
 
     end = starts.first_where(at => at > start) else all.size
+    prove every at, line in all {
+      if line.is_heading(heading) { own.has(at) }
+    }
+
+    prove every at, line in all { line.is_heading(heading) == (at == start) }
+    prove is_all_below(all[start + 1..end], start, all, headings)
+    prove is_section(all[start + 1..end], heading, all, headings)
     found.push(all[start + 1..end])
   }
 
   if starts.first() is some(start) and start > 0 { fail all[0].mistake("this isn't in a section") }
+  prove every at, line in all {
+    if headings.size > 0 {
+      line.is_any_heading(headings) or found.any(rows => rows.has(line))
+    }
+  } by {
+    is_in_a_section(at, at, all, headings, found)
+  }
+
   found
+}
+
+// Looks upward from `above` for the heading that the line at `at` is under.
+proof fn is_in_a_section(at: Int, above: Int, all: [Line], headings: [Str], found: [[Line]]) {
+  require 0 <= above <= at < all.size and all[0].is_any_heading(headings)
+  require every between in above + 1..=at { not all[between].is_any_heading(headings) }
+  require found.size == headings.size
+  require every which, rows in found { is_section(rows, headings[which], all, headings) }
+  decreases above
+  claim all[at].is_any_heading(headings) or found.any(rows => rows.has(all[at]))
+
+  if headings.find_where(heading => all[above].is_heading(heading)) is some(which) {
+    prove is_all_below(found[which], above, all, headings)
+    prove at == above or found[which].get(at - above - 1) == all[at]
+  } else {
+    is_in_a_section(at, above - 1, all, headings, found)
+  }
 }
 
 // The column names are in lower case.
@@ -71,6 +168,7 @@ pub type Table { pub readonly columns: List<Text>, pub readonly lines: [Line] }
 // Takes the first line as the header, which must name the required columns.
 pub fn Table.new(section: [Line], required: [Str]) -> Table {
   from section
+  claim if succeeds { section.size > 0 and result.lines == section[1..] }
 
   expected = "expected a header with the columns {required.join(";")}"
   header = section.first() else fail Mistake { message: expected }
