@@ -22,6 +22,7 @@ pub data Slip {
 // The choices are positions in the place's listings.
 pub type Marks = choices(List<Size>) | spoiled(Damage)
 
+const headings: [Str] = ["META", "PROJECTS", "VOTES"]
 const project_columns: [Str] = ["project_id", "name", "cost"]
 const vote_columns: [Str] = ["voter_id", "vote"]
 
@@ -29,8 +30,27 @@ const vote_columns: [Str] = ["voter_id", "vote"]
 const result_columns: [Str] = ["votes", "score", "selected"]
 
 pub fn parse(file: [u8]) -> Place {
+  // Each row below the header of PROJECTS is one listing, with a number and a name of its own.
+  claim if succeeds {
+    sheet.lines(file) returns all
+      and sheet.sections(all, headings) returns parts
+      and sheet.is_section(parts[1], "PROJECTS", all, headings)
+      and are_read_from(result.listings, parts[1])
+  }
+
+  // Each row below the header of VOTES is one slip.
+  claim if succeeds {
+    sheet.lines(file) returns all
+      and sheet.sections(all, headings) returns parts
+      and sheet.is_section(parts[2], "VOTES", all, headings)
+      and result.slips.size == parts[2].size - 1
+      and every at, slip in result.slips {
+        slip.is_read_from(parts[2][at + 1], Table(parts[2], vote_columns), result.listings)
+      }
+  }
+
   lines = sheet.lines(file)
-  sections = sheet.sections(lines, ["META", "PROJECTS", "VOTES"])
+  sections = sheet.sections(lines, headings)
   settings = meta.parse(sections[0])
   listings = parse_listings(sections[1])
   slips = parse_slips(Table(sections[2], vote_columns), listings)
@@ -47,10 +67,36 @@ fn check_count(key: Str, declared: Size?, found: Size) {
   }
 }
 
+spec fn Listing.is_read_from(self, line: Line, rows: Table) -> Bool {
+  rows.row(line) returns row
+    and @number == row.cell("project_id")
+    and @name == row.cell("name")
+    and money.parse(row.cell("cost")) == @cost
+}
+
+spec fn are_read_from(listings: [Listing], section: [Line]) -> Bool {
+  Table(section, project_columns) returns rows
+    and listings.size == section.size - 1
+    and (every at, listing in listings { listing.is_read_from(section[at + 1], rows) })
+    and listings.all_distinct(listing => listing.number)
+    and listings.all_distinct(listing => name_key(listing.name))
+}
+
 fn parse_listings(section: [Line]) -> List<Listing> {
+  claim if succeeds { are_read_from(result, section) }
+
   rows = Table(section, project_columns)
   var listings = List<Listing>(), numbers = Set<Text>(), names = Set<Text>()
-  for line in rows.lines {
+  for done, line in rows.lines {
+    invariant listings.size == done
+    invariant every at, listing in listings { listing.is_read_from(section[at + 1], rows) }
+    invariant every listing in listings {
+      numbers.has(listing.number) and names.has(name_key(listing.name))
+    }
+
+    invariant listings.all_distinct(listing => listing.number)
+    invariant listings.all_distinct(listing => name_key(listing.name))
+
     row = rows.row(line)
     (number, name) = (row.cell("project_id"), row.cell("name"))
     if number == "" or name == "" { fail line.mistake("a project needs a project_id and a name") }
@@ -71,17 +117,71 @@ pub fn name_key(name: Str) -> Text {
   unicode.name_key(name.replace("\u{a0}", " ").words().list().join(" "))
 }
 
+// Whether this is the ballot on that line, with its voter and its choices, or its true damage.
+spec fn Slip.is_read_from(self, line: Line, rows: Table, listings: [Listing]) -> Bool {
+  if @line != line.number or @text != line.text { return false }
+  if rows.row(line) returns row {
+    @voter_id == row.cell("voter_id")
+      and if @voter_id == "" {
+        @marks is :spoiled(:no_voter_id)
+      } else {
+        @marks.is_read_from(row.cell("vote"), listings)
+      }
+  } else {
+    @marks is :spoiled(:unreadable(_))
+  }
+}
+
+spec fn Marks.is_read_from(self, vote: Str, listings: [Listing]) -> Bool {
+  numbers = numbers_in(vote.parts(','))
+  match self {
+    :choices(choices) => choices.size == numbers.size and every at, choice in choices {
+      choice < listings.size and listings[choice].number == numbers[at]
+    }
+    :spoiled(:unknown_project(number)) =>
+      numbers.has(number.bytes) and not listings.any(listing => listing.number == number)
+    :spoiled(_) => false
+  }
+}
+
+spec fn numbers_in(parts: [List<u8>]) -> List<List<u8>> {
+  parts.map(part => trimmed(part)).filter(number => number.size > 0)
+}
+
+spec fn trimmed(part: [u8]) -> List<u8> {
+  if part.utf8() is some(text) { unicode.trim(text).bytes } else { part }
+}
+
+// Whether `positions` finds each of the listings by its number, and has no other keys.
+spec fn is_index_of(positions: Map<Text, Size>, listings: [Listing]) -> Bool {
+  (every listing in listings { positions.has(listing.number) })
+    and every number, at in positions { at < listings.size and listings[at].number == number }
+}
+
 // This can't fail, since a bad ballot mustn't hold up the others.
 fn parse_slips(rows: Table, listings: [Listing]) -> List<Slip> {
   claim result.size == rows.lines.size
-  claim every at, slip in result { slip.line == rows.lines[at].number }
+  claim every at, slip in result { slip.is_read_from(rows.lines[at], rows, listings) }
 
   var positions = Map<Text, Size>()
-  for at, listing in listings { positions[listing.number] = at }
+  for at, listing in listings {
+    invariant every done in 0..at { positions.has(listings[done].number) }
+    invariant every number, position in positions {
+      position < at and listings[position].number == number
+    }
+
+    positions[listing.number] = at
+  }
+
+  prove is_index_of(positions, listings)
   rows.lines.map(line => parse_slip(rows, line, positions))
 }
 
 fn parse_slip(rows: Table, line: Line, positions: Map<Text, Size>) -> Slip {
+  claim every listings: List<Listing> {
+    if is_index_of(positions, listings) { result.is_read_from(line, rows, listings) }
+  }
+
   row = rows.row(line) catch mistake {
     return Slip {
       line: line.number,
@@ -102,8 +202,19 @@ fn parse_slip(rows: Table, line: Line, positions: Map<Text, Size>) -> Slip {
 }
 
 fn parse_vote(vote: Str, positions: Map<Text, Size>) -> Marks {
+  claim every listings: List<Listing> {
+    if is_index_of(positions, listings) { result.is_read_from(vote, listings) }
+  }
+
+  spec numbers = numbers_in(vote.parts(','))
   var choices = List<Size>()
   for part in vote.split(',') {
+    invariant choices.size <= numbers.size
+      and numbers[choices.size..] == numbers_in(_rest.remaining())
+    invariant every at, choice in choices {
+      any number, position in positions { number == numbers[at] and position == choice }
+    }
+
     number = unicode.trim(part)
     if number == "" { continue }
     choices.push(positions.get(number) else return :spoiled(:unknown_project(number)))
