@@ -37,6 +37,43 @@ pub type City {
   positions_by_name: Map<Text, Size>,
   // For each place, the citywide position of each project that it lists.
   positions_by_place: List<List<Size>>,
+  // What each place sent, for claims to compare the rest with.
+  pub readonly sent: ProofOnly<List<Place>>,
+}
+  claim @places == @sent.map(place => place.meta)
+  claim every place in @places { place.budget == @budget and place.limits == @limits }
+  claim are_in_order(@sent) and all_agree(@sent)
+  // Each ballot is kept just as it was sent, under its own place.
+  claim @entries == entries_of(@sent)
+
+// Names are in order of their letters, and accents only break ties.
+spec fn rank_of(name: Str) -> (Text, Text) { (text_search.fold(name_key(name)), name_key(name)) }
+
+spec fn are_in_order(places: [Place]) -> Bool {
+  every later in 0..places.size {
+    every earlier in 0..later {
+      rank_of(places[earlier].meta.place_name) <= rank_of(places[later].meta.place_name)
+    }
+  }
+}
+
+// Whether these are two different places in the same election.
+spec fn agree(first: Meta, second: Meta) -> Bool {
+  name_key(first.place_name) != name_key(second.place_name)
+    and first.budget == second.budget
+    and first.limits == second.limits
+}
+
+spec fn all_agree(places: [Place]) -> Bool {
+  every later in 0..places.size {
+    every earlier in 0..later { agree(places[earlier].meta, places[later].meta) }
+  }
+}
+
+spec fn entries_of(places: [Place]) -> List<Entry> {
+  last = places.last() else return []
+  at = Size.of(places.size - 1) else return []
+  entries_of(places[..at]) + last.slips.map(slip => Entry { place: at, slip })
 }
 
 pub fn City.new(take places: List<Place>) -> City {
@@ -45,8 +82,9 @@ pub fn City.new(take places: List<Place>) -> City {
     result.entries.size == (old places).sum(place => place.slips.size)
   }
 
-  places.sort_by(place => alphabetical(place.meta.place_name))
-  for at in 1..places.size { check_agreement(places[at - 1].meta, places[at].meta) }
+  claim if succeeds { is_permutation(result.sent, old places) }
+
+  sort_and_check(edit places)
   (budget, limits) = (places[0].meta.budget, places[0].meta.limits)
   metas = places.map(place => place.meta)
 
@@ -57,17 +95,47 @@ pub fn City.new(take places: List<Place>) -> City {
     positions_by_name.get(name_key(listing.name)) else panic("every listing became a project")
   }))
 
+  spec sent = places
   entries = gather_slips(places)
-  City { budget, limits, places: metas, projects, entries, positions_by_name, positions_by_place }
+  City {
+    budget,
+    limits,
+    places: metas,
+    projects,
+    entries,
+    positions_by_name,
+    positions_by_place,
+    sent: proof_only(sent),
+  }
+}
+
+// Once they're sorted, two files from one place are side by side, so comparing neighbors is enough.
+fn sort_and_check(edit places: List<Place>) {
+  claim is_permutation(places, old places) and are_in_order(places)
+  claim succeeds == all_agree(places)
+
+  places.sort_by(place => alphabetical(place.meta.place_name))
+  prove are_in_order(places)
+  for at in 1..places.size {
+    invariant every later in 0..min(at, places.size) {
+      every earlier in 0..later { agree(places[earlier].meta, places[later].meta) }
+    }
+
+    check_agreement(places[at - 1].meta, places[at].meta)
+  }
 }
 
 // Sorts Área before Zona. Accents only decide between names that are otherwise the same.
 fn alphabetical(name: Str) -> (Text, Text) {
+  claim result == rank_of(name)
+
   key = name_key(name)
   (text_search.fold(key), key)
 }
 
 fn check_agreement(first: Meta, second: Meta) {
+  claim succeeds == agree(first, second)
+
   if name_key(first.place_name) == name_key(second.place_name) {
     fail Conflict { message: "two files are from the polling place {first.place_name}" }
   }
@@ -105,6 +173,7 @@ fn match_projects(places: [Place]) -> List<Project> {
 
 fn gather_slips(take places: List<Place>) -> List<Entry> {
   claim result.size == (old places).sum(place => place.slips.size)
+  claim result == entries_of(old places)
 
   var entries = List<Entry>()
   for at, place in take places {
