@@ -5,7 +5,7 @@ import ./election { Election }
 import ./limits { Limits }
 import ./meta { Meta }
 import ./money { Amount }
-import ./place { Place, Slip, name_key }
+import ./place { Listing, Place, Slip, name_key }
 import ./sheet { Detail }
 import ./slate { Slate }
 
@@ -45,6 +45,10 @@ pub type City {
   claim are_in_order(@sent) and all_agree(@sent)
   // Each ballot is kept just as it was sent, under its own place.
   claim @entries == entries_of(@sent)
+  claim are_projects_of(@projects, @sent) and is_index_of(@positions_by_name, @projects)
+  claim @positions_by_place.size == @sent.size and every at, place in @sent {
+    leads_to_own(@positions_by_place[at], place.listings, @projects)
+  }
 
 // Names are in order of their letters, and accents only break ties.
 spec fn rank_of(name: Str) -> (Text, Text) { (text_search.fold(name_key(name)), name_key(name)) }
@@ -70,6 +74,13 @@ spec fn all_agree(places: [Place]) -> Bool {
   }
 }
 
+// Whether each listing's position is that of the project with its name and cost.
+spec fn leads_to_own(positions: [Size], listings: [Listing], projects: [Project]) -> Bool {
+  positions.size == listings.size and every at, position in positions {
+    position < projects.size and projects[position].matches(listings[at])
+  }
+}
+
 spec fn entries_of(places: [Place]) -> List<Entry> {
   last = places.last() else return []
   at = Size.of(places.size - 1) else return []
@@ -83,14 +94,14 @@ pub fn City.new(take places: List<Place>) -> City {
   }
 
   claim if succeeds { is_permutation(result.sent, old places) }
+  claim succeeds == (all_agree(old places) and costs_agree(old places))
 
   sort_and_check(edit places)
   (budget, limits) = (places[0].meta.budget, places[0].meta.limits)
   metas = places.map(place => place.meta)
 
   projects = match_projects(places)
-  var positions_by_name = Map<Text, Size>()
-  for at, project in projects { positions_by_name[name_key(project.name)] = at }
+  positions_by_name = index_by_name(projects)
   positions_by_place = places.map(place => place.listings.map(listing => {
     positions_by_name.get(name_key(listing.name)) else panic("every listing became a project")
   }))
@@ -147,11 +158,74 @@ fn check_agreement(first: Meta, second: Meta) {
   }
 }
 
+pub spec fn Project.matches(self, listing: Listing) -> Bool {
+  name_key(@name) == name_key(listing.name) and @cost == listing.cost
+}
+
+spec fn Project.is_listed_in(self, places: [Place]) -> Bool {
+  any place in places {
+    any listing in place.listings { @name == listing.name and @cost == listing.cost }
+  }
+}
+
+// Whether there's one project for each name that's listed, with its cost, in alphabetical order.
+spec fn are_projects_of(projects: [Project], places: [Place]) -> Bool {
+  projects.all_distinct(project => name_key(project.name))
+    and (every project in projects { project.is_listed_in(places) })
+    and (every place in places {
+      every listing in place.listings {
+        any project in projects { project.matches(listing) }
+      }
+    })
+    and every later in 0..projects.size {
+      every earlier in 0..later {
+        rank_of(projects[earlier].name) <= rank_of(projects[later].name)
+      }
+    }
+}
+
+spec fn costs_agree(places: [Place]) -> Bool {
+  every here in places {
+    every there in places {
+      every first in here.listings {
+        every second in there.listings {
+          if name_key(first.name) == name_key(second.name) { first.cost == second.cost }
+        }
+      }
+    }
+  }
+}
+
+spec fn has_match(by_name: Map<Text, Project>, listing: Listing) -> Bool {
+  by_name.get(name_key(listing.name)) is some(project) and project.matches(listing)
+}
+
 fn match_projects(places: [Place]) -> List<Project> {
+  claim succeeds == costs_agree(places)
+  claim if succeeds { are_projects_of(result, places) }
+
   var by_name = Map<Text, Project>()
-  for place in places {
+  for places_done, place in places {
+    invariant every key, project in by_name {
+      key == name_key(project.name) and project.is_listed_in(places)
+    }
+
+    invariant every at in 0..places_done {
+      every listing in places[at].listings { has_match(by_name, listing) }
+    }
+
     place_name = place.meta.place_name
-    for listing in place.listings {
+    for listings_done, listing in place.listings {
+      invariant every key, project in by_name {
+        key == name_key(project.name) and project.is_listed_in(places)
+      }
+
+      invariant every at in 0..places_done {
+        every done in places[at].listings { has_match(by_name, done) }
+      }
+
+      invariant every at in 0..listings_done { has_match(by_name, place.listings[at]) }
+
       edit project = by_name.get_or_insert(name_key(listing.name), Project {
         name: listing.name,
         cost: listing.cost,
@@ -171,6 +245,25 @@ fn match_projects(places: [Place]) -> List<Project> {
   by_name.values().sorted_by(project => alphabetical(project.name))
 }
 
+spec fn is_index_of(positions: Map<Text, Size>, projects: [Project]) -> Bool {
+  (every project in projects { positions.has(name_key(project.name)) })
+    and every key, at in positions { at < projects.size and name_key(projects[at].name) == key }
+}
+
+fn index_by_name(projects: [Project]) -> Map<Text, Size> {
+  claim is_index_of(result, projects)
+
+  var positions = Map<Text, Size>()
+  for at, project in projects {
+    invariant every done in 0..at { positions.has(name_key(projects[done].name)) }
+    invariant every key, done in positions { done < at and name_key(projects[done].name) == key }
+
+    positions[name_key(project.name)] = at
+  }
+
+  positions
+}
+
 fn gather_slips(take places: List<Place>) -> List<Entry> {
   claim result.size == (old places).sum(place => place.slips.size)
   claim result == entries_of(old places)
@@ -183,13 +276,42 @@ fn gather_slips(take places: List<Place>) -> List<Entry> {
   entries
 }
 
-pub fn City.find_project(self, name: Str) -> Size? { @positions_by_name.get(name_key(name)) }
+pub fn City.find_project(self, name: Str) -> Size? {
+  claim every at, project in @projects {
+    (result == at) == (name_key(project.name) == name_key(name))
+  }
+
+  claim if result is some(at) { at < @projects.size }
+
+  @positions_by_name.get(name_key(name))
+}
 
 pub fn City.listed_costs(self) -> List<Amount> { @projects.map(project => project.cost) }
+
+// Whether the ballot has the entry's voter, and its choices in citywide positions, or its damage.
+pub spec fn City.is_same_ballot(self, ballot: Ballot, entry: Entry, voter_ids: VoterIds) -> Bool {
+  match entry.slip.marks {
+    :spoiled(damage) => ballot is :spoiled(kept) and kept == damage
+    :choices(local) => ballot is :marked(voter, citywide)
+      and voter.id == entry.slip.voter_id
+      and voter.roll == (if voter_ids is :local { entry.place } else { 0 })
+      and entry.place < @sent.size
+      and citywide.size == local.size
+      and every at, project in citywide {
+        listings = @sent[entry.place].listings
+        project < @projects.size
+          and local[at] < listings.size
+          and @projects[project].matches(listings[local[at]])
+      }
+  }
+}
 
 // The election has a ballot for each entry, in the same order.
 pub fn City.election(self, take slate: Slate, voter_ids: VoterIds) -> Election {
   claim result.ballots.size == @entries.size and result.budget == @budget
+  claim every at, ballot in result.ballots { @is_same_ballot(ballot, @entries[at], voter_ids) }
+  claim result.paper.limits == @limits and result.slate == old slate
+  claim result.paper.costs == @projects.map(project => project.cost)
 
   Election {
     budget: @budget,
@@ -200,6 +322,8 @@ pub fn City.election(self, take slate: Slate, voter_ids: VoterIds) -> Election {
 }
 
 fn City.ballot(self, entry: Entry, voter_ids: VoterIds) -> Ballot {
+  claim @is_same_ballot(result, entry, voter_ids)
+
   match entry.slip.marks {
     :spoiled(damage) => :spoiled(damage)
     :choices(listings) => {
