@@ -43,6 +43,25 @@ pub spec fn Verdict.votes_for(self, project: Size) -> Int {
   if self is :counted(projects) { projects.count_of(project) } else { 0 }
 }
 
+// `is_first_valid` says whether this is the first valid ballot from its voter.
+pub spec fn Refusal.is_true_of(
+  self,
+  ballot: Ballot,
+  is_first_valid: Bool,
+  paper: Paper,
+  slate: Slate,
+) -> Bool {
+  match ballot {
+    :spoiled(damage) => self is :spoiled(given) and given == damage
+    :marked(voter, choices) => match self {
+      :spoiled(_) => false
+      :outside_limits(breach) => breach.is_true_of(choices, paper.costs, paper.limits)
+      :already_voted => ballot.is_valid_for(voter, paper) and not is_first_valid
+      :all_withdrawn => slate.has_withdrawn_all(choices)
+    }
+  }
+}
+
 // Returns the verdict on each ballot, in the same order.
 pub fn judge_all(ballots: [Ballot], paper: Paper, slate: Slate) -> List<Verdict> {
   require paper.costs.size == slate.costs.size
@@ -57,6 +76,13 @@ pub fn judge_all(ballots: [Ballot], paper: Paper, slate: Slate) -> List<Verdict>
 
   claim every at, verdict in result {
     is_entitled(ballots, at, paper) == (verdict is :counted(_) | :refused(:all_withdrawn))
+  }
+
+  // Nobody is given a false reason.
+  claim every at, verdict in result {
+    if verdict is :refused(reason) {
+      reason.is_true_of(ballots[at], is_entitled(ballots, at, paper), paper, slate)
+    }
   }
 
   // Nobody is counted twice.
@@ -92,6 +118,7 @@ fn judge(ballot: Ballot, paper: Paper, slate: Slate, edit have_voted: Set<Voter>
     result.votes_for(project) == Int(is_first_valid and ballot.supports(project, slate))
   }
 
+  claim if result is :refused(reason) { reason.is_true_of(ballot, is_first_valid, paper, slate) }
   claim every voter: Voter {
     have_voted.has(voter) == ((old have_voted).has(voter) or ballot.is_valid_for(voter, paper))
   }

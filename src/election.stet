@@ -33,6 +33,20 @@ pub fn Election.count(self) -> Outcome {
     is_entitled(@ballots, at, @paper) == (verdict is :counted(_) | :refused(:all_withdrawn))
   }
 
+  claim every at, verdict in result.verdicts {
+    if verdict is :refused(reason) {
+      reason.is_true_of(@ballots[at], is_entitled(@ballots, at, @paper), @paper, @slate)
+    }
+  }
+
+  // The votes that are listed for a ballot are the ones that it gave.
+  claim every at, verdict in result.verdicts {
+    every project: Size {
+      verdict.votes_for(project)
+        == Int(is_entitled(@ballots, at, @paper) and @ballots[at].supports(project, @slate))
+    }
+  }
+
   claim funding.cents_spent(result.awards) <= @budget.units
   claim funding.is_ranked(result.awards) and funding.is_funded_in_turn(result.awards, @budget)
 

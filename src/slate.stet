@@ -25,6 +25,10 @@ pub fn Slate.is_standing(self, project: Size) -> Bool {
   project < @heirs.size and @heirs[project] == project
 }
 
+pub spec fn Slate.has_withdrawn_all(self, choices: [Size]) -> Bool {
+  choices.size > 0 and every choice in choices { choice < @heirs.size and @heirs[choice] is none }
+}
+
 // Gives `into` the votes of `project`, and of all that was merged into that before. `cost` is what
 // they cost together.
 pub fn Slate.merge(edit self, project: Size, into: Size, cost: Amount) {
