@@ -110,7 +110,24 @@ fn carried_settings(places: [Meta], taken_keys: [Text]) -> List<List<Text>> {
   rows.keys().sorted()
 }
 
+// Whether the row starts with the project's number and name.
+spec fn Row.is_for_project(self, project: Size, city: City) -> Bool {
+  project < city.projects.size
+    and @cells.size == 6
+    and @cells[0] == signed_decimal(project + 1)
+    and @cells[1] == city.projects[project].name
+}
+
 fn project_rows(city: City, awards: [Award]) -> List<Row> {
+  claim result.size == awards.size
+  claim every at, row in result {
+    candidate = awards[at].candidate
+    row.is_for_project(candidate.project, city)
+      and row.cells[2] == "{candidate.cost}"
+      and row.cells[3] == "{candidate.votes}"
+      and row.cells[4] == if awards[at].is_funded { "1" } else { "0" }
+  }
+
   awards.map(award => {
     Candidate { project, votes, cost } = award.candidate
     project_row(city, project, ["{cost}", "{votes}", "{Int(award.is_funded)}"])
@@ -137,19 +154,51 @@ fn project_row(city: City, project: Size, results: [Text]) -> Row {
 
 data BallotRows { counted: List<Row> = [], refused: List<Row> = [] }
 
+// Whether the row says where the entry's ballot came from, and gives this verdict on it.
+spec fn Row.is_for_ballot(self, entry: Entry, verdict: Verdict, city: City) -> Bool {
+  entry.place < city.places.size
+    and @cells.size >= 4
+    and @cells[0] == city.places[entry.place].place_name
+    and @cells[1] == "{entry.slip.line}"
+    and @cells[2] == entry.slip.voter_id
+    and match verdict {
+      :counted(projects) => @cells[3..] == [vote_cell(projects)] and @details == entry.slip.details
+      :refused(refusal) => @cells[3..] == [reason(refusal), entry.slip.text]
+    }
+}
+
+spec fn counted_in(verdicts: [Verdict]) -> Int { verdicts.count(verdict => verdict is :counted(_)) }
+
+// Whether the ballot at this position is in its section, just after the earlier ones there.
+spec fn BallotRows.lists(self, at: Int, verdicts: [Verdict], city: City) -> Bool {
+  if not (0 <= at < verdicts.size and at < city.entries.size) { return false }
+  earlier = counted_in(verdicts[..at])
+  found = if verdicts[at] is :counted(_) {
+    @counted.get(earlier)
+  } else {
+    @refused.get(at - earlier)
+  }
+
+  found is some(row) and row.is_for_ballot(city.entries[at], verdicts[at], city)
+}
+
 fn ballot_rows(city: City, verdicts: [Verdict]) -> BallotRows {
   require verdicts.size == city.entries.size
   claim result.counted.size + result.refused.size == city.entries.size
   claim result.counted.size == verdicts.count(verdict => verdict is :counted(_))
+  claim every at in 0..verdicts.size { result.lists(at, verdicts, city) }
 
   var rows = BallotRows {}
   for at, verdict in verdicts {
+    invariant rows.counted.size == counted_in(verdicts[..at])
+      and rows.counted.size + rows.refused.size == at
+    invariant every done in 0..at { rows.lists(done, verdicts, city) }
+
     Entry { place, slip } = city.entries[at]
     origin: List<Text> = [city.places[place].place_name, "{slip.line}", slip.voter_id]
     match verdict {
       :counted(projects) => {
-        vote = projects.sorted().map(project_id).join(",")
-        rows.counted.push(Row { cells: origin + [vote], details: slip.details })
+        rows.counted.push(Row { cells: origin + [vote_cell(projects)], details: slip.details })
       }
       :refused(refusal) => rows.refused.push(Row { cells: origin + [reason(refusal), slip.text] })
     }
@@ -157,6 +206,8 @@ fn ballot_rows(city: City, verdicts: [Verdict]) -> BallotRows {
 
   rows
 }
+
+fn vote_cell(projects: [Size]) -> Text { projects.sorted().map(project_id).join(",") }
 
 fn reason(refusal: Refusal) -> Text {
   match refusal {

@@ -62,6 +62,10 @@ test "each limit is written under its own key" {
     """)
 }
 
+test "a ballot's projects are written in the order of their numbers" {
+  expect vote_cell([9, 1, 99]) == "2,10,100"
+}
+
 test "a spreadsheet won't run a ballot's text" {
   expect csv.rows(rendered("=1+1;6"), ';').has(["Sul", "14", "'=1+1", "4"])
 }
