@@ -14,7 +14,32 @@ pub fn apply(file: [u8], city: City, edit slate: Slate) {
   for line in rows.lines { apply_row(rows.row(line), line, city, edit slate) }
 }
 
+spec fn is_merged_cost(cost: Amount, cell: Str, first: Amount, second: Amount) -> Bool {
+  if cell == "" { cost.units == first.units + second.units } else { money.parse(cell) == cost }
+}
+
+// Whether the slate has changed just as the row says, for the projects that it names.
+spec fn follows_row(after: Slate, row: Row, earlier: Slate, city: City) -> Bool {
+  project = city.find_project(row.cell("project")) else return false
+  if not earlier.is_standing(project) { return false }
+  action = row.cell("action").lower_ascii()
+  if action == "withdrawn" {
+    return after.costs == earlier.costs
+      and after.heirs == earlier.heirs.map(heir => if heir == project { none } else { heir })
+  }
+
+  into = city.find_project(row.cell("into")) else return false
+  action == "merged"
+    and earlier.is_standing(into)
+    and after.heirs == earlier.heirs.map(heir => if heir == project { into } else { heir })
+    and after.costs.get(into) is some(cost)
+    and after.costs == earlier.costs.with_item_at(into, cost)
+    and is_merged_cost(cost, row.cell("cost"), earlier.costs[project], earlier.costs[into])
+}
+
 fn apply_row(row: Row, line: Line, city: City, edit slate: Slate) {
+  claim if succeeds { follows_row(slate, row, old slate, city) }
+
   action = Action.from_name(row.cell("action").lower_ascii())
     else fail line.mistake("the action must be merged or withdrawn")
   project = find_standing(row.cell("project"), line, city, slate)

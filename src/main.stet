@@ -47,6 +47,11 @@ fn main() -> u8 {
 }
 
 fn run(options: Options) {
+  // Nothing is saved after a file has been found unreadable or mistaken.
+  claim before io.save_or_print(_, _) {
+    read_input never failed and place.parse never failed and changes.apply never failed
+  }
+
   city = City(options.files.map(file => read_place(file, options.out))) catch Conflict(conflict) {
     fail Failure { trouble: :bad_input, message: conflict.message }
   }
