@@ -67,10 +67,11 @@ test "a merged file isn't taken for a polling place's" with scenarios {
 
 test "an input is never overwritten" with scenarios {
   with_tool(() => {
-    input = each("centro", "list")
-    expect run_command("centro --changes list --out ./{input}")
+    input = each("centro", "ribeira", "list")
+    expect run_command("centro ribeira --changes list --out ./{input}")
       == failed(2, "--out would overwrite the input {input}")
     expect read_file("centro") == centro and read_file("list") == list
+    expect read_file("ribeira") == ribeira
   })
 }
 

@@ -70,6 +70,16 @@ test "a spreadsheet won't run a ballot's text" {
   expect csv.rows(rendered("=1+1;6"), ';').has(["Sul", "14", "'=1+1", "4"])
 }
 
+test "no kind of formula runs, in a counted ballot or a refused one" {
+  formula = "{each("=", "+", "-", "@")}SUM(A1)"
+  rows = csv.rows(rendered("{formula};6\n{formula};5\nana,{formula};6"), ';')
+  expect rows.has(["Sul", "14", "'{formula}", "4"])
+  expect rows.has(["Sul", "15", "'{formula}", "its polling place has no project 5", "'{formula};5"])
+
+  // A spreadsheet that splits at commas would start a cell here.
+  expect rows.has(["Sul", "16", "ana,'{formula}", "4"])
+}
+
 fn detailed_place(name: Str, category: Str, extra_column: Str) -> place.Place {
   place.parse("""
     META
@@ -119,4 +129,22 @@ test "other settings and columns are carried over, and never clash with the file
     polling_place;line;voter_id;reason;as_sent
 
     """)
+}
+
+test "a setting isn't the city's if any one place lacks it or differs" {
+  odd_name = each("A", "B", "C")
+  odd_value = each("", "2026")
+  names: [Str] = ["A", "B", "C"]
+  var places = List<Meta>(), expected = List<List<Text>>()
+  for name in names {
+    year = if name == odd_name { odd_value } else { "2027" }
+    places.push(sample_place(name, "", settings: "budget;1\nyear;{year}").meta)
+    if year != "" { expected.push(["{name}:year", year]) }
+  }
+
+  expect carried_settings(places, []) == expected
+}
+
+test "a renamed column doesn't clash with another carried one" {
+  expect header(["line"], ["local_line", "line"]) == ["line", "local_line", "local_local_line"]
 }

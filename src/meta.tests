@@ -24,6 +24,17 @@ test "a setting that's repeated, malformed or an unknown limit is a mistake" {
   expect with_more(setting) fails Mistake { line: some(4), .. }
 }
 
+test "a misspelled minimum is a mistake too" {
+  expect with_more("min_lenght;2") fails Mistake { line: some(4), .. }
+}
+
+test "only approval ballots are accepted" {
+  expect with_more("vote_type;Approval") succeeds
+  expect with_more(
+    "vote_type;{each("cumulative", "scoring", "choose-1", "approvals")}"
+  ) fails Mistake { .. }
+}
+
 test "settings under which no ballot could be counted are a mistake" {
   setting = each("max_length;0", "min_sum_cost;2\nmax_sum_cost;1", "vote_type;ordinal")
   expect with_more(setting) fails Mistake { line: none, .. }

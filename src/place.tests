@@ -61,3 +61,14 @@ test "case and spacing don't tell names apart, but accents do" {
   expect name_key("PRAÇA\u{a0} da Sé ") == name_key("praça da Se\u{301}")
   expect name_key("Praça") != name_key("Praca")
 }
+
+test "every word of a name counts, and so do the breaks between them" {
+  expect name_key("Quadra 1 2") != name_key("Quadra 12")
+  street = "Pavimentação e drenagem da Rua Nossa Senhora dos Navegantes, no Morro Alto, trecho"
+  expect name_key("{street} 1") != name_key("{street} 2")
+}
+
+test "a place's own results aren't carried over" {
+  section = sheet.lines("project_id;name;cost;votes;score;selected;area\n1;A;1;9;9;1;Sul")
+  expect parse_listings(section)[0].details == [Detail { name: "area", value: "Sul" }]
+}

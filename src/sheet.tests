@@ -24,6 +24,17 @@ test "cells are found by name, and may be quoted, padded or left off" {
   expect column_b("a; B ;;\n1; \"x;y\" ;;\n2;12\" pipe\n3") == ["x;y", "12\" pipe", ""]
 }
 
+test "a no-break space around a cell is trimmed, so it can't make a second voter" {
+  expect column_b("b\n\u{a0}ana\u{a0}") == ["ana"]
+}
+
+test "a detail needs both a column's name and a value" {
+  all = lines("a;;b;;c;d\n1;2;3;4;;6")
+  rows = Table(all, ["b"])
+  expect rows.row(rows.lines[0]).details(except: ["b"])
+    == [Detail { name: "a", value: "1" }, Detail { name: "d", value: "6" }]
+}
+
 test "a bad header or row is a mistake on its own line" {
   expect column_b("") fails Mistake { line: none, .. }
   expect column_b(each("a", "a,b", "b;B")) fails Mistake { line: some(1), .. }

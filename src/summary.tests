@@ -16,3 +16,15 @@ test "the summary says why each project was or wasn't funded" {
     Funded: R$ 60,00 of R$ 100,00, leaving R$ 40,00
     """
 }
+
+test "the summary shows a project that one of several places spells differently" {
+  names: [Str] = ["Centro", "Leste", "Norte", "Sul"]
+  city = City(
+    names.map(name => sample_place(name, if name == "Sul" { "1;Praca;1" } else { "1;Praça;1" }))
+  )
+  expect render(city, city.election(Slate(city.listed_costs()), :local).count()).starts_with("""
+    Project  Places  Votes     Cost  Result
+    Praca    1 of 4      0  R$ 1,00  no votes
+    Praça    3 of 4      0  R$ 1,00  no votes
+    """)
+}
