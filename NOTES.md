@@ -34,6 +34,7 @@
 - Voter ids and project numbers are compared as they're written, so 07 isn't 7.
 - Accents tell names apart, so Praça isn't Praca. One place can't list the same name twice, and two
   files can't name the same place.
+- Any kind of space in a name, such as a no-break or a thin one, matches a plain space.
 - A project with no votes isn't funded.
 - A merged project keeps the name of the one that it was merged into. Withdrawing it withdraws all
   of its parts. The delegates' list can't name a project that an earlier row removed.

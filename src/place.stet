@@ -113,9 +113,7 @@ fn parse_listings(section: [Line]) -> List<Listing> {
 }
 
 // Names that differ only in case or spacing have the same key.
-pub fn name_key(name: Str) -> Text {
-  unicode.name_key(name.replace("\u{a0}", " ").words().list().join(" "))
-}
+pub fn name_key(name: Str) -> Text { unicode.name_key(unicode.words(name).join(" ")) }
 
 // Whether this is the ballot on that line, with its voter and its choices, or its true damage.
 spec fn Slip.is_read_from(self, line: Line, rows: Table, listings: [Listing]) -> Bool {

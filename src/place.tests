@@ -72,3 +72,9 @@ test "a place's own results aren't carried over" {
   section = sheet.lines("project_id;name;cost;votes;score;selected;area\n1;A;1;9;9;1;Sul")
   expect parse_listings(section)[0].details == [Detail { name: "area", value: "Sul" }]
 }
+
+test "any kind of space between words is just a space" {
+  space = each("\t", "\u{a0}", "\u{2002}", "\u{2009}", "\u{202f}", "\u{3000}")
+  expect name_key("Rua{space}7") == name_key("Rua 7")
+  expect name_key("Rua {space}7") == name_key("Rua 7")
+}
