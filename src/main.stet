@@ -47,6 +47,15 @@ fn main() -> u8 {
 }
 
 fn run(options: Options) {
+  // Each input is checked not to be the output.
+  claim before io.reader(input) {
+    if options.out is some(out) {
+      any io.is_same_file(first, second) returned false {
+        identical(first, input) and identical(second, out.path())
+      }
+    }
+  }
+
   // Nothing is saved after a file has been found unreadable or mistaken.
   claim before io.save_or_print(_, _) {
     read_input never failed and place.parse never failed and changes.apply never failed
