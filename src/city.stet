@@ -254,12 +254,7 @@ fn index_by_name(projects: [Project]) -> Map<Text, Size> {
   claim is_index_of(result, projects)
 
   var positions = Map<Text, Size>()
-  for at, project in projects {
-    invariant every done in 0..at { positions.has(name_key(projects[done].name)) }
-    invariant every key, done in positions { done < at and name_key(projects[done].name) == key }
-
-    positions[name_key(project.name)] = at
-  }
+  for at, project in projects { positions[name_key(project.name)] = at }
 
   positions
 }

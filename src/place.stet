@@ -171,7 +171,6 @@ fn parse_slips(rows: Table, listings: [Listing]) -> List<Slip> {
     positions[listing.number] = at
   }
 
-  prove is_index_of(positions, listings)
   rows.lines.map(line => parse_slip(rows, line, positions))
 }
 

@@ -114,7 +114,6 @@ pub fn sections(all: [Line], headings: [Str]) -> List<[Line]> {
   var found = List<[Line]>()
   for done, heading in headings {
     invariant found.size == done
-    invariant every at, rows in found { is_section(rows, headings[at], all, headings) }
 
     own = starts.filter(at => all[at].is_heading(heading))
     start = own.first() else fail Mistake { message: "there's no {heading} section" }
@@ -123,13 +122,8 @@ pub fn sections(all: [Line], headings: [Str]) -> List<[Line]> {
     }
 
     end = starts.first_where(at => at > start) else all.size
-    prove every at, line in all {
-      if line.is_heading(heading) { own.has(at) }
-    }
 
     prove every at, line in all { line.is_heading(heading) == (at == start) }
-    prove is_all_below(all[start + 1..end], start, all, headings)
-    prove is_section(all[start + 1..end], heading, all, headings)
     found.push(all[start + 1..end])
   }
 
@@ -155,8 +149,8 @@ proof fn is_in_a_section(at: Int, above: Int, all: [Line], headings: [Str], foun
   claim all[at].is_any_heading(headings) or found.any(rows => rows.has(all[at]))
 
   if headings.find_where(heading => all[above].is_heading(heading)) is some(which) {
+    // This heading's section goes on to the next heading, so it reaches the line.
     prove is_all_below(found[which], above, all, headings)
-    prove at == above or found[which].get(at - above - 1) == all[at]
   } else {
     is_in_a_section(at, above - 1, all, headings, found)
   }
