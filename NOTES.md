@@ -24,6 +24,8 @@
 4. A withdrawn project gets no votes and no money, and my other choices still count.
 5. A ballot that broke the voting limits isn't counted, and nobody is counted twice.
 6. A project is never passed over while there's money for it at its turn, in order of votes.
+7. A number on my ballot means the project that my polling place listed under it, at that cost.
+8. Nothing is counted if two files name the same place, or differ on the budget, a limit or a cost.
 
 ## Other rules
 - A ballot is refused whole if its row can't be read, has no voter id, repeats a project or has a

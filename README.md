@@ -74,17 +74,56 @@ over. A tie goes to the cheaper project, and then by name. [NOTES.md](NOTES.md) 
 In a spreadsheet, import the `vote` column as text, or `2,10` may become a number.
 
 ## What's proved, and what's tested
-These are proved of the count, for any projects and ballots that it's given:
+Each stage is proved for any input, whenever it finishes. That it never crashes is only tested.
+
+**Reading**
+- No row of a place's file is lost. Each one that isn't blank is a heading or is in a section.
+- Each row of `PROJECTS` becomes one project, with that row's number, name and cost.
+- Each row of `VOTES` becomes one ballot, with that row's line, voter and project numbers, or else
+  marked as unreadable, as having no voter, or as having a number that its place doesn't list.
+- A row of the delegates' list that's accepted merges or withdraws just the project that it names,
+  with its parts. A merged project costs what the row says, or else the sum of the two.
+
+**Combining**
+- The files are combined just if no two name the same place, and all agree on the budget, the limits
+  and each project's cost.
+- There's one citywide project for each name, and places and projects are in alphabetical order.
+- Each ballot reaches the count once, in order of place and row, with its own voter. Each of its
+  choices becomes the citywide project with the name and cost that its place listed.
+
+**Counting**
 - The funded projects never cost more than the budget.
 - Projects are taken in order of votes, and each is funded just if it has a vote and fits in what's
   left. What remains at the end couldn't pay for any unfunded project that has votes.
 - A voter's first ballot within the limits gives exactly one vote to each standing project that it
   chose, or chose any part of. No other ballot gives any.
 - A project that was withdrawn, or merged into another, gets no votes and no money of its own.
-- Every ballot is either counted or refused with a reason, and no voter is counted twice.
+- Every ballot is either counted or refused for a reason that's true of it, and no voter is counted
+  twice.
 
-What comes before and after the count is only tested: reading the files and the delegates' list,
-telling which projects and voters are the same, giving the right reason for a refusal, and writing
-the results. The tests compare the whole command with a separate, plain count of generated
-elections. They also check that a crash leaves either the old merged file or the new one, and count
-half a million ballots, which takes about a second and 300 MB.
+**Writing**
+- Each ballot gets one row, among the counted or the refused, with its own place, line, voter and
+  verdict. A refused one also has its row as it was sent.
+- Each standing project gets one row, with its own number, name, cost, votes and result.
+- Each input is checked not to be `--out` before it's read. Nothing is saved once a file has been
+  found to be unreadable or to have a mistake.
+
+**Where the proofs stop.** These are only tested:
+- Recognizing a heading, splitting a row into cells, finding a column, and reading amounts and `META`.
+  So is that a well-formed file or list is accepted.
+- Which spellings are the same name, and which letter an accented one sorts with.
+- That every row of the delegates' list is applied, and that the command hands each stage's result to
+  the next.
+- Which reason a ballot gets when several are true, and the words for each.
+- Putting the rows under their headings as text, the `vote` and `listed_as` cells, the merged file's
+  `META` and `CHANGES`, carried settings and columns, escaping formulas, and the summary.
+
+The tests compare every cell of the merged file with a separate, plain count of generated elections.
+Those have one to four places, in any order, with different projects, numbers and spellings, amounts
+from cents to millions, all four limits, and damaged rows. Carried settings and columns, and
+formulas, have examples instead. The tests also check that a crash leaves either the old merged file
+or the new one, and count half a million ballots, which takes about a second and 300 MB.
+
+**Checked at run time.** A stage checks that what it's handed fits together, such as that each choice
+is a listed project and that there's a verdict for each ballot. If a bug broke that, the run would
+stop with nothing saved.
