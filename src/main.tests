@@ -75,6 +75,15 @@ test "an input is never overwritten" with scenarios {
   })
 }
 
+test "a second list of changes can't quietly replace the first" with scenarios {
+  with_tool(() => {
+    write_file("later", "action;project;into;cost\nwithdrawn;Ponte do Córrego")
+    expect run_command("centro ribeira --changes list --changes later --out {each("out", "list")}")
+      == failed(2, "--changes was given twice (see --help)")
+    expect read_file("out") == "old" and read_file("list") == list
+  })
+}
+
 test "whatever fails, the merged file is the old one or the new one" with scenarios {
   with_tool(() => check_all_or_nothing("centro ribeira --changes list --out out"))
 }
