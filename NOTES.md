@@ -49,3 +49,4 @@
   `PLACE:key`, and a column whose name is taken gets `local_` before it.
 - In the merged file, text that a spreadsheet would run as a formula gets a `'` before it.
 - `--out` can't be one of the inputs, and a merged file can't be used as a polling place's.
+- No option can be given twice, so all of the delegates' changes have to be in one list.

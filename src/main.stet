@@ -35,7 +35,7 @@ table Trouble  | exit_code: u8 {
 data Failure { trouble: Trouble, message: Text }
 
 fn main() -> u8 {
-  options = cli.read<Options>("ballot-merge") catch e { return cli.report(e) }
+  options = cli.read<Options>("ballot-merge", reject_repeats: true) catch e { return cli.report(e) }
   run(options) catch failure {
     return io.report(
       failure.trouble.exit_code,
