@@ -82,3 +82,19 @@ test "with citywide ids, a voter's ballot at Água Branca comes before the one a
   expect city.election(Slate(city.listed_costs()), :citywide).count().verdicts
     == [:counted([0]), :refused(:already_voted)]
 }
+
+test "an invisible character doesn't let a place be counted twice" {
+  expect City([centro(), sample_place("Centro\u{200b}", "")]) fails Conflict { .. }
+}
+
+test "a soft hyphen doesn't make a second project" {
+  city = City([centro(), sample_place("Sul", "1;Cre\u{ad}che;10")])
+  expect city.projects.map(project => project.name) == ["Creche", "Praça"]
+}
+
+test "an id that looks exactly like an earlier one doesn't get a second vote" {
+  again = each("\u{202a}joão\u{202c}", "joa\u{303}o")
+  city = City([sample_place("Sul", "1;Creche;10", "joão;1\n{again};1")])
+  expect city.election(Slate(city.listed_costs()), :local).count().verdicts
+    == [:counted([0]), :refused(:already_voted)]
+}

@@ -39,3 +39,7 @@ test "settings under which no ballot could be counted are a mistake" {
   setting = each("max_length;0", "min_sum_cost;2\nmax_sum_cost;1", "vote_type;ordinal")
   expect with_more(setting) fails Mistake { line: none, .. }
 }
+
+test "an invisible character doesn't hide a limit" {
+  expect with_more("\u{200b}max_length;3").limits.max_length == 3
+}
