@@ -4,6 +4,7 @@ import random
 import server/scenarios {
   CommandResult, check_all_or_nothing, check_concurrent, read_file, run_command, write_file,
 }
+import ./disguises
 import ./model
 import ./polls { Poll }
 
@@ -117,4 +118,25 @@ test "a busy election agrees with a plain count" (poll: Poll, seed: u32) with sc
   var rng = random.new(seed)
   busy = poll.with_crowd(edit rng)
   expect_plain_count(busy, edit rng)
+}
+
+// Counts the poll with each of its files passed through `rewrite`.
+fn count_rewritten(poll: Poll, rewrite: fn(Str) -> Text) -> CommandResult {
+  for site in poll.sites() { write_file(site.name, rewrite(poll.place_file(site))) }
+  write_file("list", rewrite(model.changes_file(poll)))
+  run_command("{poll.sites().map(site => site.name).join(" ")} --changes list")
+}
+
+// Leaves out the refused ballots, whose rows are given just as they were sent.
+fn counted_part(result: CommandResult) -> Text { result.stdout.cut_text("\nREFUSED\n").0 }
+
+test "what can't be seen never changes the count" (poll: Poll, seed: u32) with scenarios {
+  var rng = random.new(seed)
+  busy = poll.with_crowd(edit rng)
+  with_tool(() => {
+    plain = count_rewritten(busy, file => file)
+    disguised = count_rewritten(busy, file => disguises.with_unseen(file, edit rng))
+    expect disguised.exit_code == 0 and disguised.stderr == plain.stderr
+    expect counted_part(disguised) == counted_part(plain)
+  })
 }

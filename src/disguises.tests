@@ -1,0 +1,30 @@
+// Rewrites a file in ways that don't change what it says to a person.
+import random
+import unicode
+
+const invisibles: [Str] = [
+  "\u{ad}",
+  "\u{34f}",
+  "\u{200b}",
+  "\u{200d}",
+  "\u{200e}",
+  "\u{202a}",
+  "\u{202c}",
+  "\u{2060}",
+  "\u{3164}",
+  "\u{fe0f}",
+  "\u{feff}",
+  "\u{e0001}",
+]
+
+// Scatters invisible characters through the file, and stores some accents apart from their letters.
+pub fn with_unseen(file: Str, edit rng: random.Rng) -> Text {
+  var disguised = ""
+  for character in file.chars {
+    if rng.chance(0.05) { disguised.add(invisibles[rng.below(invisibles.size)]) }
+    if character == '\n' and rng.chance(0.1) { disguised.add("\r") }
+    disguised.add(if rng.chance(0.5) { unicode.nfd("{character}") } else { "{character}" })
+  }
+
+  disguised
+}
