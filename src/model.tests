@@ -1,5 +1,6 @@
 // A slow, plain count of a small election, written from SPEC.md and NOTES.md. It calls none of the
 // program's code. main.tests compares the two on generated elections.
+import unicode
 import ./polls { Poll, Site, Station, Vote, Work, name_of, quoted }
 
 type Rows = List<List<Text>>
@@ -141,11 +142,12 @@ fn Count.spent(self) -> Int {
 
 fn id_of(poll: Poll, work: Work) -> Text { "{listed_works(poll).count(other => other <= work)}" }
 
-// A project is spelled as the first place to list it spells it.
+// A project is spelled as the first place to list it spells it, with its accents composed.
 fn project_row(poll: Poll, work: Work, results: [Text]) -> List<Text> {
   sites = sites_listing(poll, work)
   listed_as = sites.map(site => "{site.title}:{poll.station(site).number_of(work)}").join(",")
-  [id_of(poll, work), name_of(work, poll.station(sites[0]).is_respelled)] + results + [listed_as]
+  name = unicode.nfc(name_of(work, poll.station(sites[0]).is_respelled))
+  [id_of(poll, work), name] + results + [listed_as]
 }
 
 fn meta_section(poll: Poll, outcome: Count) -> Rows {

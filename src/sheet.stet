@@ -10,10 +10,20 @@ pub data Mistake { line: Size? = none, message: Text }
 pub data Line { number: Size, text: Str }
 
 // What a spreadsheet may put around a heading, or on a row that looks blank.
-const padding = ascii_set("; \t\r")
+fn is_padding(character: Char) -> Bool {
+  character is ';' | ' ' | '\t' | '\r' or unicode.is_default_ignorable(character)
+}
 
-spec fn is_blank(text: [u8]) -> Bool {
-  every byte in text { byte is ';' | ' ' | '\t' | '\r' }
+spec fn is_blank(text: Str) -> Bool {
+  every character in text.chars {
+    character is ';' | ' ' | '\t' | '\r' or unicode.is_default_ignorable(character)
+  }
+}
+
+// Drops characters such as zero-width spaces, which would tell apart text that looks the same.
+fn visible(text: Str) -> Text {
+  if text.is_ascii() { return text }
+  unicode.split_where(text, unicode.is_default_ignorable).join("")
 }
 
 // Returns the lines that aren't blank.
@@ -37,7 +47,7 @@ pub fn lines(file: [u8]) -> List<Line> {
   contents = file.utf8() else fail Mistake { message: "it isn't UTF-8, so save it as CSV UTF-8" }
   var filled = List<Line>()
   for at, text in contents.lines() {
-    if not text.trim_chars(padding).is_empty() { filled.push(Line { number: at + 1, text }) }
+    if not text.chars.all(is_padding) { filled.push(Line { number: at + 1, text }) }
   }
 
   filled
@@ -46,16 +56,18 @@ pub fn lines(file: [u8]) -> List<Line> {
 pub fn Line.mistake(self, message: Str) -> Mistake { Mistake { line: @number, message } }
 
 fn Line.is_heading(self, name: Str) -> Bool {
-  @text.trim_chars(padding).trim_chars("\"").equals_no_case_ascii(name)
+  visible(unicode.trim_where(@text, is_padding)).trim_chars("\"").equals_no_case_ascii(name)
 }
 
-// Returns the trimmed cells, without any empty ones at the end.
+// Returns the trimmed cells, without any empty ones at the end. Each has only visible characters,
+// and accents in one form, so cells can be compared as they are.
 fn Line.cells(self) -> List<Text> {
-  repaired = csv.repair(@text, ';', csv.Leniency { quotes: :allow_stray, trim_around_quotes: true })
+  leniency = csv.Leniency { quotes: :allow_stray, trim_around_quotes: true }
+  repaired = csv.repair(visible(@text).trim_end(), ';', leniency)
   var reader = csv.reader(repaired, ';')
   _ = reader.next() catch e { fail @mistake("{e.kind.message()}") }
 
-  var cells = reader.row.map(cell => Text(unicode.trim(cell)))
+  var cells = reader.row.map(cell => unicode.nfc(unicode.trim(cell)))
   while cells.last() is some(cell) and cell.is_empty() { _ = cells.pop() }
   cells
 }
