@@ -78,3 +78,9 @@ test "any kind of space between words is just a space" {
   expect name_key("Rua{space}7") == name_key("Rua 7")
   expect name_key("Rua {space}7") == name_key("Rua 7")
 }
+
+test "a row that looks blank isn't a ballot, so it can't stand in for a lost one" {
+  blank = each("\"\";\"\"", "\u{a0};")
+  expect marks_of("a;7\n{blank}") == [:choices([0])]
+  expect place_with("num_votes;2", votes: "a;7\n{blank}") fails Mistake { .. }
+}

@@ -14,6 +14,10 @@ test "sections come in any order, padded as a spreadsheet saves them" {
   expect numbers_by_section("\u{feff}\"B\";;\r\nx\r\n;;\r\n\r\na\r\ny\r\nA;z") == [[6, 7], [2]]
 }
 
+test "a heading is found when every cell is quoted" {
+  expect numbers_by_section("\"A\";\"\"\n\"x\";\"y\"\n\"B\";\"\"") == [[2], []]
+}
+
 test "each section appears once, and nothing is outside them" {
   expect numbers_by_section("A\nx") fails Mistake { line: none, message: "there's no B section" }
   expect numbers_by_section("A\nB\nA") fails Mistake { line: some(3), .. }
