@@ -28,3 +28,14 @@ pub fn with_unseen(file: Str, edit rng: random.Rng) -> Text {
 
   disguised
 }
+
+const empty_cells: [Str] = ["", " ", "\t", "\u{a0}", "\u{3000}", "\"\"", "\" \"", " \"\" "]
+
+fn padding(edit rng: random.Rng) -> Text {
+  List.filled_by(rng.below(3), _ => ";{empty_cells[rng.below(empty_cells.size)]}").join("")
+}
+
+// Adds empty cells of every kind to the ends of rows, and rows of them in between.
+pub fn with_empty_cells(file: Str, edit rng: random.Rng) -> Text {
+  file.lines().map(line => "{line}{padding(edit rng)}\n{padding(edit rng)}\n").join("")
+}

@@ -140,3 +140,13 @@ test "what can't be seen never changes the count" (poll: Poll, seed: u32) with s
     expect counted_part(disguised) == counted_part(plain)
   })
 }
+
+test "empty cells and rows never change the count" (poll: Poll, seed: u32) with scenarios {
+  var rng = random.new(seed)
+  busy = poll.with_crowd(edit rng)
+  with_tool(() => {
+    plain = count_rewritten(busy, file => file)
+    padded = count_rewritten(busy, file => disguises.with_empty_cells(file, edit rng))
+    expect padded.exit_code == 0 and padded.stderr == plain.stderr
+  })
+}
