@@ -45,7 +45,7 @@
 - An amount is never rounded. A dot before three digits marks thousands, so 150.000 is 150 thousand.
 - A file is rejected if its `vote_type` is set to anything but `approval`, or if it has a `min_` or
   `max_` setting that the program doesn't know, since that limit would go unchecked.
-- Blank rows are skipped, and a row may leave off empty cells at its end.
+- A row of only semicolons, quotes and spaces is skipped. A row may leave off empty cells at its end.
 - Other settings and named columns are carried into the merged file, except for a place's own `votes`,
   `score` and `selected`. A setting that the places don't all share, or whose key is taken, becomes
   `PLACE:key`, and a column whose name is taken gets `local_` before it.

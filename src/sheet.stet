@@ -11,12 +11,12 @@ pub data Line { number: Size, text: Str }
 
 // What a spreadsheet may put around a heading, or on a row that looks blank.
 fn is_padding(character: Char) -> Bool {
-  character is ';' | ' ' | '\t' | '\r' or unicode.is_default_ignorable(character)
+  character is ';' | '"' or character.is_space() or unicode.is_default_ignorable(character)
 }
 
 spec fn is_blank(text: Str) -> Bool {
   every character in text.chars {
-    character is ';' | ' ' | '\t' | '\r' or unicode.is_default_ignorable(character)
+    character is ';' | '"' or character.is_space() or unicode.is_default_ignorable(character)
   }
 }
 
@@ -56,7 +56,7 @@ pub fn lines(file: [u8]) -> List<Line> {
 pub fn Line.mistake(self, message: Str) -> Mistake { Mistake { line: @number, message } }
 
 fn Line.is_heading(self, name: Str) -> Bool {
-  visible(unicode.trim_where(@text, is_padding)).trim_chars("\"").equals_no_case_ascii(name)
+  visible(unicode.trim_where(@text, is_padding)).equals_no_case_ascii(name)
 }
 
 // Returns the trimmed cells, without any empty ones at the end. Each has only visible characters,
