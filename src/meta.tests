@@ -43,3 +43,10 @@ test "settings under which no ballot could be counted are a mistake" {
 test "an invisible character doesn't hide a limit" {
   expect with_more("\u{200b}max_length;3").limits.max_length == 3
 }
+
+test "a limit that's typed without its semicolon or its underscore is a mistake" {
+  expect with_more(each("max_length,3", "max_length: 3", "max length;3")) fails Mistake {
+    line: some(4),
+    ..,
+  }
+}

@@ -84,3 +84,7 @@ test "a row that looks blank isn't a ballot, so it can't stand in for a lost one
   expect marks_of("a;7\n{blank}") == [:choices([0])]
   expect place_with("num_votes;2", votes: "a;7\n{blank}") fails Mistake { .. }
 }
+
+test "a ballot that's typed without its semicolon isn't taken for a blank one" {
+  expect marks_of("ana,7,3") is [:spoiled(:unreadable(_))]
+}
