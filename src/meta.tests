@@ -50,3 +50,25 @@ test "a limit that's typed without its semicolon or its underscore is a mistake"
     ..,
   }
 }
+
+test "however a check is punctuated, it's either obeyed or a mistake" {
+  right = each(
+    "min_length;2",
+    "max_length;3",
+    "min_sum_cost;4,50",
+    "max_sum_cost;R$ 5",
+    "num_projects;6",
+    "num_votes;7",
+    "vote_type;ordinal",
+  )
+  typed = right
+    .replace("_", each("_", " ", "-", ".", "", "__"))
+    .replace(";", each(";", ",", "\t", " ", ": ", "=", "|", ":;", ""))
+  meta = with_more(each(typed, "{typed};", "\"{typed}\"")) catch _ { return }
+  expect meta == with_more(right)
+}
+
+test "other settings and remarks aren't taken for mistyped checks" {
+  meta = with_more("num_votes_online;5\nminutes;x\nmax_sum_points;\nnome do mesário;\nConferido")
+  expect meta.details.map(detail => detail.name).sorted() == ["minutes", "num_votes_online"]
+}

@@ -88,3 +88,14 @@ test "a row that looks blank isn't a ballot, so it can't stand in for a lost one
 test "a ballot that's typed without its semicolon isn't taken for a blank one" {
   expect marks_of("ana,7,3") is [:spoiled(:unreadable(_))]
 }
+
+test "a ballot whose cells have run together is refused, however it's saved" {
+  together = "ana{each(",", ", ", "\t")}{each("7", "7,3")}"
+  row = each(together, "\"{together}\"", "\"{together.replace(",", ";")}\"")
+  expect marks_of(row + each("", ";", ";;")) is [:spoiled(:unreadable(_))]
+}
+
+test "a blank ballot may leave off its vote, and a voter's name may have a comma" {
+  expect marks_of("Ana Silva\n123.456.789-00;\nSilva, Bia;7")
+    == [:choices([]), :choices([]), :choices([0])]
+}
