@@ -45,6 +45,9 @@
 - An amount is never rounded. A dot before three digits marks thousands, so 150.000 is 150 thousand.
 - A file is rejected if its `vote_type` is set to anything but `approval`, or if it has a `min_` or
   `max_` setting that the program doesn't know, since that limit would go unchecked.
+- A file is rejected if a limit, a count or `vote_type` has the wrong punctuation, as in `max length;3`
+  or `num_votes: 7`.
+- A row can't be read if it's all in one cell that has a comma, a semicolon or a tab, as `ana,7,3` is.
 - A row of only semicolons, quotes and spaces is skipped. A row may leave off empty cells at its end.
 - Other settings and named columns are carried into the merged file, except for a place's own `votes`,
   `score` and `selected`. A setting that the places don't all share, or whose key is taken, becomes

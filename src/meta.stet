@@ -37,6 +37,22 @@ pub fn parse(section: [Line]) -> Meta {
   Meta { place_name, budget, limits, project_count, ballot_count, details }
 }
 
+// Nothing else would notice that one of these was missing.
+const optional_checks: [Str] = [
+  "min_length", "max_length", "min_sum_cost", "max_sum_cost", "num_projects", "num_votes",
+  "vote_type",
+]
+
+// Whether a row has the check's key with other punctuation, or with the value in the same cell.
+fn is_mistyped(check: Str, key: Str, value: Str) -> Bool {
+  (meant, typed) = (letters_and_digits(check), letters_and_digits(key))
+  key != check and if value.is_empty() { typed.starts_with(meant) } else { typed == meant }
+}
+
+fn letters_and_digits(key: Str) -> List<u8> {
+  key.bytes.filter(byte => byte.is_letter() or byte.is_digit())
+}
+
 data Setting { line: Size, value: Text }
 
 // Reading a setting removes it, so those that are left have no meaning to this program.
@@ -48,6 +64,10 @@ fn Unread.new(section: [Line]) -> Unread {
   for line in rows.lines {
     row = rows.row(line)
     (key, value) = (row.cell("key").lower_ascii(), row.cell("value"))
+    if optional_checks.first_where(check => is_mistyped(check, key, value)) is some(meant) {
+      fail line.mistake("write this setting as {meant};VALUE")
+    }
+
     if value.is_empty() { continue }
     if settings.has(key) { fail line.mistake("{key} is set twice") }
     settings[key] = Setting { line: line.number, value }

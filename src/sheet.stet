@@ -191,13 +191,19 @@ pub fn Table.new(section: [Line], required: [Str]) -> Table {
 
 pub type Row { columns: [Text], cells: List<Text> }
 
+const separators = ascii_set(",;\t")
+
 // A row may leave off cells at its end. But one with too many was probably split in the wrong
-// place.
+// place, and a lone cell with a separator in it wasn't split at all.
 pub fn Table.row(self, line: Line) -> Row {
   from self
 
   cells = line.cells()
   if cells.size > @columns.size { fail line.mistake("it has more cells than the header") }
+  if @columns.size > 1 and cells is [only] and only.find_in(separators) is not none {
+    fail line.mistake("it's all in one cell")
+  }
+
   Row { columns: @columns, cells }
 }
 
