@@ -80,6 +80,10 @@ test "no kind of formula runs, in a counted ballot or a refused one" {
   expect rows.has(["Sul", "16", "ana,'{formula}", "4"])
 }
 
+test "a formula that starts with a full-width sign doesn't run" {
+  expect csv.rows(rendered("\u{ff1d}SUM(A1);6"), ';').has(["Sul", "14", "'\u{ff1d}SUM(A1)", "4"])
+}
+
 fn detailed_place(name: Str, category: Str, extra_column: Str) -> place.Place {
   place.parse("""
     META
