@@ -164,3 +164,15 @@ test "a setting isn't the city's if any one place lacks it or differs" {
 test "a renamed column doesn't clash with another carried one" {
   expect header(["line"], ["local_line", "line"]) == ["line", "local_line", "local_local_line"]
 }
+
+// Returns the rows below the header of the merged file's META.
+fn written_settings(places: [place.Place]) -> List<List<Text>> {
+  (city, slate) = (City(places), Slate([]))
+  file = render(city, slate, city.election(slate, :local).count())
+  csv.rows(file.cut_text("\nPROJECTS\n").0, ';')[2..]
+}
+
+test "a setting that's put under its place's name doesn't take another's key" {
+  rows = written_settings([sample_place("sul", "", settings: "budget;1\nrule;x\nsul:rule;y")])
+  expect rows.count(row => row[0] == "sul:rule") == 1
+}
