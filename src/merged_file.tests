@@ -176,3 +176,17 @@ test "a setting that's put under its place's name doesn't take another's key" {
   rows = written_settings([sample_place("sul", "", settings: "budget;1\nrule;x\nsul:rule;y")])
   expect rows.count(row => row[0] == "sul:rule") == 1
 }
+
+test "every setting is kept under a key of its own, whatever the names" {
+  keys: [Str] = ["rule", "a:rule", "b:rule", "a:b:rule", "local_a:rule"]
+  first = each(0..keys.size)
+  second = (first + each(1..keys.size)) % keys.size
+  other_value = each("y", "z")
+  settings = "budget;1\n{keys[first]};x\n{keys[second]}"
+  rows = written_settings([
+    sample_place("a", "", settings: "{settings};y"),
+    sample_place(each("a:b", "b"), "", settings: "{settings};{other_value}"),
+  ])
+  expect Set.of(rows.map(row => row[0])).size == rows.size
+  for value in ["x", "y", other_value] { expect rows.any(row => row[1] == value) }
+}
