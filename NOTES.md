@@ -51,7 +51,7 @@
 - A row of only semicolons, quotes and spaces is skipped. A row may leave off empty cells at its end.
 - Other settings and named columns are carried into the merged file, except for a place's own `votes`,
   `score` and `selected`. A setting that the places don't all share, or whose key is taken, becomes
-  `PLACE:key`, and a column whose name is taken gets `local_` before it.
+  `PLACE:key`. A key or a column whose name is still taken gets `local_` before it.
 - In the merged file, text that a spreadsheet would run as a formula gets a `'` before it.
 - `--out` can't be one of the inputs, and a merged file can't be used as a polling place's.
 - No option can be given twice, so all of the delegates' changes have to be in one list.

@@ -43,14 +43,18 @@ fn add_section(edit file: Text, heading: Str, columns: [Text], rows: [Row]) {
   }
 }
 
-fn header(take columns: List<Text>, carried: [Text]) -> List<Text> {
-  for wanted in carried {
-    var name = wanted
-    while columns.has(name) { name = "local_{name}" }
-    columns.push(name)
+fn header(columns: [Text], carried: [Text]) -> List<Text> { columns + free_names(carried, columns) }
+
+// Returns the names, each changed if need be to differ from the taken ones and the earlier ones.
+fn free_names(wanted: [Text], taken: [Text]) -> List<Text> {
+  var used = Set.of(taken), names = List<Text>()
+  for original in wanted {
+    var name = original
+    while not used.add(name) { name = "local_{name}" }
+    names.push(name)
   }
 
-  columns
+  names
 }
 
 // A project has several values if its polling places describe it differently.
@@ -101,16 +105,18 @@ fn meta_rows(city: City, outcome: Outcome) -> List<List<Text>> {
 
 // A setting that every place shares is written once. Any other is written under its place's name.
 fn carried_settings(places: [Meta], taken_keys: [Text]) -> List<List<Text>> {
-  var rows = Set<List<Text>>()
+  var rows = Set<(Text, Text)>()
   for place in places {
     for detail in place.details {
       is_shared = places.all(other => other.details.has(detail)) and not taken_keys.has(detail.name)
       key = if is_shared { detail.name } else { "{place.place_name}:{detail.name}" }
-      rows.add([key, detail.value])
+      rows.add((key, detail.value))
     }
   }
 
-  rows.keys().sorted()
+  sorted = rows.keys().sorted()
+  keys = free_names(sorted.map(row => row.0), taken_keys)
+  List.filled_by(sorted.size, at => [keys[at], sorted[at].1])
 }
 
 // Whether the row starts with the project's number and name.
