@@ -29,4 +29,7 @@ count() {
 
 code=0
 count 4000 60 1 0 1
+count 1 300000 1 0 1
+count 20000 0 30 0 1
+count 1 0 1 40000 20
 exit $code
