@@ -16,7 +16,7 @@ pub data Project {
   name: Text,
   cost: Amount,
   sources: List<Source> = [],
-  details: List<Detail> = [],
+  details: Set<Detail> = Set(),
 }
 
 pub data Source { place_name: Text, number: Text }
@@ -238,7 +238,7 @@ fn match_projects(places: [Place]) -> List<Project> {
       }
 
       project.sources.push(Source { place_name, number: listing.number })
-      for detail in listing.details { project.details.push_unique(detail) }
+      project.details.extend(listing.details)
     }
   }
 

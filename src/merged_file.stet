@@ -38,9 +38,7 @@ fn add_section(edit file: Text, heading: Str, columns: [Text], rows: [Row]) {
 
   add_row(edit file, [heading])
   add_row(edit file, header(columns, carried.keys()))
-  for row in rows {
-    add_row(edit file, row.cells + carried.map(name => row.detail(name)))
-  }
+  for row in rows { add_row(edit file, row.cells + row.carried_cells(carried)) }
 }
 
 fn header(columns: [Text], carried: [Text]) -> List<Text> { columns + free_names(carried, columns) }
@@ -58,8 +56,10 @@ fn free_names(wanted: [Text], taken: [Text]) -> List<Text> {
 }
 
 // A project has several values if its polling places describe it differently.
-fn Row.detail(self, name: Str) -> Text {
-  @details.filter(detail => detail.name == name).map(detail => detail.value).join(" | ")
+fn Row.carried_cells(self, names: Set<Text>) -> List<Text> {
+  var values = Map<Text, List<Text>>()
+  for detail in @details { values.get_or_insert(detail.name, []).push(detail.value) }
+  names.map(name => values.get(name)?.join(" | ") else "")
 }
 
 // The last four are the full-width forms of the others.
@@ -105,10 +105,16 @@ fn meta_rows(city: City, outcome: Outcome) -> List<List<Text>> {
 
 // A setting that every place shares is written once. Any other is written under its place's name.
 fn carried_settings(places: [Meta], taken_keys: [Text]) -> List<List<Text>> {
+  // A place can't set a key twice, so this counts places.
+  var times_set = Map<Detail, Int>()
+  for place in places {
+    for detail in place.details { times_set.increment(detail) }
+  }
+
   var rows = Set<(Text, Text)>()
   for place in places {
     for detail in place.details {
-      is_shared = places.all(other => other.details.has(detail)) and not taken_keys.has(detail.name)
+      is_shared = times_set.get(detail) == places.size and not taken_keys.has(detail.name)
       key = if is_shared { detail.name } else { "{place.place_name}:{detail.name}" }
       rows.add((key, detail.value))
     }
@@ -158,7 +164,10 @@ fn change_rows(city: City, slate: Slate) -> List<Row> {
 fn project_row(city: City, project: Size, results: [Text]) -> Row {
   listed = city.projects[project]
   listed_as = listed.sources.map(source => "{source.place_name}:{source.number}").join(",")
-  Row { cells: [project_id(project), listed.name] + results + [listed_as], details: listed.details }
+  Row {
+    cells: [project_id(project), listed.name] + results + [listed_as],
+    details: listed.details.keys(),
+  }
 }
 
 data BallotRows { counted: List<Row> = [], refused: List<Row> = [] }
