@@ -85,6 +85,13 @@ pub fn judge_all(ballots: [Ballot], paper: Paper, slate: Slate) -> List<Verdict>
     }
   }
 
+  // A voter whose projects were all withdrawn is told so.
+  claim every at, verdict in result {
+    if verdict is :counted(_) and ballots[at] is :marked(_, choices) {
+      not slate.has_withdrawn_all(choices)
+    }
+  }
+
   // Nobody is counted twice.
   claim every later in 0..ballots.size {
     every earlier in 0..later {

@@ -6,6 +6,7 @@ import io
 import system
 import ./changes
 import ./city { City, Conflict, VoterIds }
+import ./funding
 import ./merged_file
 import ./place { Place }
 import ./sheet { Mistake }
@@ -34,6 +35,9 @@ table Trouble  | exit_code: u8 {
 
 data Failure { trouble: Trouble, message: Text }
 
+// The claims on `run` cover all that the program reads and saves.
+claim never uses files except [run]
+
 fn main() -> u8 {
   options = cli.read<Options>("ballot-merge", reject_repeats: true) catch e { return cli.report(e) }
   run(options) catch failure {
@@ -47,6 +51,8 @@ fn main() -> u8 {
 }
 
 fn run(options: Options) {
+  claim never uses files except [io.is_same_file, io.reader, io.Reader.read_all, io.save_or_print]
+
   // Each input is checked not to be the output.
   claim before io.reader(input) {
     if options.out is some(out) {
@@ -59,6 +65,14 @@ fn run(options: Options) {
   // Nothing is saved after a file has been found unreadable or mistaken.
   claim before io.save_or_print(_, _) {
     read_input never failed and place.parse never failed and changes.apply never failed
+  }
+
+  // What's written is within the city's budget, and is the count for the slate that's written.
+  claim before merged_file.render(whole, changed, count) {
+    funding.cents_spent(count.awards) <= whole.budget.units and every award in count.awards {
+      changed.is_standing(award.candidate.project)
+        and changed.costs.get(award.candidate.project) == award.candidate.cost
+    }
   }
 
   city = City(options.files.map(file => read_place(file, options.out))) catch Conflict(conflict) {
