@@ -37,6 +37,7 @@ test "a row that can't be understood is a mistake" {
   expect complaint("withdrawn;D") == "no polling place lists \"D\""
   expect complaint("merged;A") == "a project's name is missing"
   expect complaint("withdrawn;A;B") == "a withdrawal must leave into and cost empty"
+  expect complaint("withdrawn;A;;5") == "a withdrawal must leave into and cost empty"
   expect complaint("merged;A;B;lots") == "\"lots\" isn't an amount in reais"
   expect after("merged;A;B", "1;A;92233720368547758\n2;B;1") fails Mistake { line: some(2), .. }
 }
