@@ -16,6 +16,21 @@
 7. **Who wins a tie?** The cheaper project, and then the one whose name sorts first.
 8. **What's the exact layout of a file?** The spec gives none, so it follows Pabulib's .pb files, with
    approval ballots only.
+9. **Can `--out` replace a polling place's file that isn't an input?** Yes, as it can any other. So
+   `--out *.pb`, with the name left out, destroys the first file and counts without it. It could
+   refuse to replace anything but a merged file.
+10. **What if a file has a section of its own after `VOTES`, such as `ANULADOS`?** That heading is
+    read as a ballot, and the rows below it are counted. Stopping at any row of one word would also
+    stop at a blank ballot.
+11. **What if a ballot's row has only the word meta, projects or votes?** It can't be told from a
+    second heading, so the run stops and gives its line. Taking it for a ballot would turn the rows
+    of a real second section into ballots.
+12. **Must a file say how many ballots it has?** No. Without `num_votes`, a file that was cut short
+    is counted as far as it goes. Even with it, a cut within the last row can go unnoticed.
+13. **What about a cell under a column with no name?** It's dropped, since it may be a row number or
+    a remark. But it could be the rest of a vote or a cost that was split by a semicolon.
+14. **Can two neighborhoods each have their own "Creche"?** Not under that name. At the same cost
+    they're taken for one project, and at different costs the run stops.
 
 ## Rules that must always hold
 1. The funded projects never cost more than the budget, even by a cent.
@@ -30,6 +45,7 @@
 ## Other rules
 - A ballot is refused whole if its row can't be read, has no voter id, repeats a project or has a
   number that its place doesn't list. Any other mistake in a file stops the run, and nothing is saved.
+- A CR alone doesn't end a row. Ballots that are joined by one are refused together, as one row.
 - A ballot is refused if all of its projects were withdrawn. A blank one counts if `min_length` is 0.
 - A voter's first ballot within the limits is their only one. With `--citywide-ids`, "first" goes by
   the places' names, so the order of the files never matters.

@@ -98,20 +98,23 @@ Each stage is proved for any input, whenever it finishes. That it never crashes 
 - A voter's first ballot within the limits gives exactly one vote to each standing project that it
   chose, or chose any part of. No other ballot gives any.
 - A project that was withdrawn, or merged into another, gets no votes and no money of its own.
-- Every ballot is either counted or refused for a reason that's true of it, and no voter is counted
-  twice.
+- Every ballot is either counted or refused for a reason that's true of it. One whose projects were
+  all withdrawn is refused.
+- No `voter_id` is counted twice at one place, or with `--citywide-ids`, in the whole city.
 
 **Writing**
+- The count that's handed on to be written is within the city's budget, and has only projects that
+  stand, at their costs.
 - Each ballot gets one row, among the counted or the refused, with its own place, line, voter and
   verdict. A refused one also has its row as it was sent.
 - Each standing project gets one row, with its own number, name, cost, votes and result.
 - Each input is checked not to be `--out` before it's read. Nothing is saved once a file has been
-  found to be unreadable or to have a mistake.
+  found to be unreadable or to have a mistake. The program has no other way to read or save a file.
 
 **Where the proofs stop.** These are only tested:
 - Recognizing a heading, splitting a row into cells, finding a column, and reading amounts and `META`.
   So is that a well-formed file or list is accepted.
-- Which spellings are the same name, and which letter an accented one sorts with.
+- Which spellings are the same name or `voter_id`, and which letter an accented one sorts with.
 - That every row of the delegates' list is applied, and that the command hands each stage's result to
   the next.
 - Which reason a ballot gets when several are true, and the words for each.
@@ -120,9 +123,11 @@ Each stage is proved for any input, whenever it finishes. That it never crashes 
 
 The tests compare every cell of the merged file with a separate, plain count of generated elections.
 Those have one to four places, in any order, with different projects, numbers and spellings, amounts
-from cents to millions, all four limits, and damaged rows. Carried settings and columns, and
-formulas, have examples instead. The tests also check that a crash leaves either the old merged file
-or the new one, and count half a million ballots, which takes about a second and 300 MB.
+from cents to millions, all four limits, and damaged rows. Invisible characters and empty cells are
+scattered through them too, and mustn't change the count. Carried settings and columns, formulas and
+mistyped rows have examples instead. The tests also check that a crash leaves either the old merged
+file or the new one. They count 20,000 polling places, and half a million ballots, which takes about
+a second and 300 MB.
 
 **Checked at run time.** A stage checks that what it's handed fits together, such as that each choice
 is a listed project and that there's a verdict for each ballot. If a bug broke that, the run would
