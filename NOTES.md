@@ -54,7 +54,8 @@
   files can't name the same place.
 - Any kind of space in a name, such as a no-break or a thin one, matches a plain space.
 - Invisible characters, such as a zero-width space, a soft hyphen or a spare CR at a line's end, are
-  dropped from every cell. An accent that's stored apart from its letter is joined to it.
+  dropped from every cell. An accent that's stored apart from its letter is joined to it. Other
+  control characters are kept, so a row with only a DOS end-of-file mark is read as a blank ballot.
 - A project with no votes isn't funded.
 - A merged project keeps the name of the one that it was merged into. Withdrawing it withdraws all
   of its parts. The delegates' list can't name a project that an earlier row removed.

@@ -67,7 +67,7 @@ fn run(options: Options) {
     read_input never failed and place.parse never failed and changes.apply never failed
   }
 
-  // What's written is within the city's budget, and is the count for the slate that's written.
+  // What's written is within the city's budget, and has only standing projects, at their costs.
   claim before merged_file.render(whole, changed, count) {
     funding.cents_spent(count.awards) <= whole.budget.units and every award in count.awards {
       changed.is_standing(award.candidate.project)

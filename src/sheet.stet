@@ -59,8 +59,8 @@ fn Line.is_heading(self, name: Str) -> Bool {
   visible(unicode.trim_where(@text, is_padding)).equals_no_case_ascii(name)
 }
 
-// Returns the trimmed cells, without any empty ones at the end. Each has only visible characters,
-// and accents in one form, so cells can be compared as they are.
+// Returns the trimmed cells, without any empty ones at the end. Invisible characters are dropped
+// and accents are put in one form, so cells can be compared as they are.
 fn Line.cells(self) -> List<Text> {
   leniency = csv.Leniency { quotes: :allow_stray, trim_around_quotes: true }
   repaired = csv.repair(visible(@text).trim_end(), ';', leniency)
