@@ -33,6 +33,10 @@ fn failed(exit_code: u8, message: Str) -> CommandResult {
   CommandResult { exit_code, stderr: "ballot-merge: {message}\n" }
 }
 
+fn not_replaced(file: Str) -> CommandResult {
+  failed(2, "--out would overwrite {file}, which isn't a merged file")
+}
+
 test "the example gives the same file in either order" with scenarios {
   with_tool(() => {
     expect run_command("centro ribeira --changes list")
@@ -73,6 +77,14 @@ test "an input is never overwritten" with scenarios {
       == failed(2, "--out would overwrite the input {input}")
     expect read_file("centro") == centro and read_file("list") == list
     expect read_file("ribeira") == ribeira
+  })
+}
+
+test "a forgotten name after --out doesn't destroy a place's file or the list" with scenarios {
+  with_tool(() => {
+    victim = each("centro", "list")
+    expect run_command("--out {victim} ribeira") == not_replaced(victim)
+    expect read_file("centro") == centro and read_file("list") == list
   })
 }
 
