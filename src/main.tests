@@ -2,7 +2,8 @@
 import csv
 import random
 import server/scenarios {
-  CommandResult, check_all_or_nothing, check_concurrent, read_file, run_command, write_file,
+  CommandResult, check_all_or_nothing, check_concurrent, read_file, read_file_bytes, run_command,
+  write_file,
 }
 import ./disguises
 import ./model
@@ -160,5 +161,39 @@ test "empty cells and rows never change the count" (poll: Poll, seed: u32) with 
     plain = count_rewritten(busy, file => file)
     padded = count_rewritten(busy, file => disguises.with_empty_cells(file, edit rng))
     expect padded.exit_code == 0 and padded.stderr == plain.stderr
+  })
+}
+
+// What's left of a file that was cut short.
+fn first_part(file: Str, edit rng: random.Rng) -> List<u8> {
+  file.bytes[..1 + rng.below(file.size - 1)]
+}
+
+test "--out replaces any merged file, and nothing else that has contents" (poll: Poll, seed: u32)
+    with scenarios {
+  var rng = random.new(seed)
+  with_tool(() => {
+    merged = count_rewritten(poll, file => file).stdout
+    sent = poll.place_file(poll.sites()[0])
+    others: List<List<u8>> = [
+      sent.bytes,
+      model.changes_file(poll).bytes,
+      first_part(sent, edit rng),
+      first_part(merged, edit rng),
+      concat([merged, sent, "\n"]),
+      concat([sent, "\n", merged]),
+      concat([merged, [0xe3, '\n']]),
+    ]
+    for contents in others {
+      write_file("out", contents)
+      expect run_command("centro --out out") == not_replaced("out")
+      expect read_file_bytes("out") == contents
+    }
+
+    for contents in [merged, ""] {
+      write_file("out", contents)
+      expect run_command("centro ribeira --changes list --out out").exit_code == 0
+      expect read_file("out") == expected
+    }
   })
 }

@@ -37,6 +37,26 @@ ln -s sul.pb link
 expect_exit 2 "$PROGRAM" sul.pb --out link
 expect_line err 'ballot-merge: --out would overwrite the input sul.pb'
 
+# Nor will it overwrite a place's file that isn't an input.
+cp sul.pb other.pb
+ln -s other.pb other_link
+expect_exit 2 "$PROGRAM" sul.pb --out other_link
+cmp sul.pb other.pb
+
+# Devices, pipes and the standard streams are written to, even when a stream goes to a log.
+expect_exit 0 "$PROGRAM" sul.pb --out /dev/null
+mkfifo pipe
+timeout 60 cat pipe > piped &
+expect_exit 0 "$PROGRAM" sul.pb --changes changes.csv --out pipe
+wait
+diff merged.csv piped
+for stream in /dev/stdout /dev/stderr /dev/fd/1 /dev/fd/2; do
+  echo earlier > log
+  "$PROGRAM" sul.pb --out $stream >> log 2>&1
+  expect_line log earlier
+  expect_line log REFUSED
+done
+
 # It fails if it can't write its output.
 expect_exit 3 "$PROGRAM" sul.pb --out missing/merged.csv
 [ ! -c /dev/full ] || expect_exit 3 sh -c '"$PROGRAM" sul.pb > /dev/full'
