@@ -1,4 +1,4 @@
-// Writes the whole election and its outcome as one file.
+// Writes the whole election and its outcome as one file, and recognizes such a file.
 import csv
 import ./ballots { Refusal, Verdict }
 import ./city { City, Entry }
@@ -11,6 +11,7 @@ import ./slate { Slate }
 // The cells are for the section's own columns, and the details go in further ones.
 data Row { cells: List<Text>, details: List<Detail> = [] }
 
+const meta_columns: List<Text> = ["key", "value"]
 const project_columns: List<Text> = ["project_id", "name", "cost", "votes", "selected", "listed_as"]
 const change_columns: List<Text> = ["project_id", "name", "cost", "action", "into", "listed_as"]
 const vote_columns: List<Text> = ["polling_place", "line", "voter_id", "vote"]
@@ -22,7 +23,7 @@ pub fn render(city: City, slate: Slate, outcome: Outcome) -> Text {
   settings = own_settings + carried_settings(city.places, own_settings.map(row => row[0]))
 
   var file = ""
-  add_section(edit file, "META", ["key", "value"], settings.map(cells => Row { cells }))
+  add_section(edit file, "META", meta_columns, settings.map(cells => Row { cells }))
   add_section(edit file, "PROJECTS", project_columns, project_rows(city, outcome.awards))
   add_section(edit file, "CHANGES", change_columns, change_rows(city, slate))
   add_section(edit file, "VOTES", vote_columns, counted)
@@ -236,4 +237,49 @@ fn reason(refusal: Refusal) -> Text {
     :already_voted => "its voter had already voted"
     :all_withdrawn => "all of its projects were withdrawn"
   }
+}
+
+// Every merged file starts with this, which rules out most others without reading them whole.
+pub const opening = "META\nkey;value\n"
+
+const layout: List<(Text, List<Text>)> = [
+  ("META", meta_columns),
+  ("PROJECTS", project_columns),
+  ("CHANGES", change_columns),
+  ("VOTES", vote_columns),
+  ("REFUSED", refusal_columns),
+]
+
+const first_keys: List<Text> = [
+  "polling_places", "vote_type", "rule", "budget", "funded_cost", "num_projects", "num_votes",
+  "num_refused", "min_length_as_cast",
+]
+
+// Whether the file is laid out as `render` lays one out, with no row missing or added.
+pub fn is_merged(file: [u8]) -> Bool {
+  text = file.utf8() else return false
+  if not (text.starts_with(opening) and text.ends_with("\n")) { return false }
+
+  var reader = csv.reader_with_blank_lines(text, ';'), width = 0
+  var row_counts = List<Size>(), settings = Map<Text, Text>()
+  while (reader.next() catch _ { return false }) {
+    if reader.row.size == 1 {
+      (heading, columns) = layout.get(row_counts.size) else return false
+      has_header = reader.row[0] == heading and (reader.next() catch _ { return false })
+      if not has_header or reader.row.first_items(columns.size) != columns { return false }
+      width = reader.row.size
+      row_counts.push(0)
+    } else {
+      if reader.row.size != width { return false }
+      row_counts[row_counts.size - 1] += 1
+      if row_counts.size == 1 { settings[reader.row[0]] = reader.row[1] }
+    }
+  }
+
+  [_, projects, _, counted, refused] = row_counts else return false
+  settings.keys().first_items(first_keys.size) == first_keys
+    and not settings.has("subunit")
+    and settings.get("num_projects") == "{projects}"
+    and settings.get("num_votes") == "{counted}"
+    and settings.get("num_refused") == "{refused}"
 }

@@ -190,3 +190,49 @@ test "every setting is kept under a key of its own, whatever the names" {
   expect Set.of(rows.map(row => row[0])).size == rows.size
   for value in ["x", "y", other_value] { expect rows.any(row => row[1] == value) }
 }
+
+test "a merged file is recognized, whatever the places sent" (odd: Text) {
+  text = each(odd.replace("\n", ""), ",=1-1", "a\rb", "\"", ";", "\u{0}", "REFUSED")
+
+  // The x at each end keeps it from being empty, or a key or a column that has a meaning.
+  cell = "\"x{text.replace("\"", "\"\"")}x\""
+  sent = place.parse("""
+    META
+    key;value
+    subunit;{cell}
+    budget;100
+    {cell};{cell}
+    PROJECTS
+    project_id;name;cost;{cell}
+    1;{cell};10;{cell}
+    VOTES
+    voter_id;vote;{cell}
+    {cell};1;{cell}
+    ana;{text}
+    """)
+  city = City([sent])
+  slate = Slate(city.listed_costs())
+  expect is_merged(render(city, slate, city.election(slate, :local).count()))
+}
+
+test "a merged file that was cut anywhere isn't recognized" {
+  whole = rendered("ana;9,8\nbia;5")
+  expect is_merged(whole)
+  for end in 0..whole.size { expect not is_merged(whole.bytes[..end]) }
+}
+
+test "a merged file isn't recognized with a part lost, added or changed" {
+  (part, edited) = each(
+    ("rule;greedy\n", ""),
+    ("4;\"D;E\";80.00;0;0;Sul:6\n", ""),
+    ("Sul;14;ana;2\n", ""),
+    ("PROJECTS\n", "subunit;Sul\nPROJECTS\n"),
+    ("CHANGES\n", "\nCHANGES\n"),
+    ("CHANGES", "ANULADOS"),
+    ("line;voter_id;vote", "line;voter;vote"),
+    ("ana;2", "ana;2;3"),
+    ("ana;2", "ana;\"2"),
+    ("\n", "\r\n"),
+  )
+  expect not is_merged(rendered("ana;9,8\nbia;5").replace(part, edited))
+}
