@@ -16,9 +16,6 @@
 7. **Who wins a tie?** The cheaper project, and then the one whose name sorts first.
 8. **What's the exact layout of a file?** The spec gives none, so it follows Pabulib's .pb files, with
    approval ballots only.
-9. **Can `--out` replace a polling place's file that isn't an input?** Yes, as it can any other. So
-   `--out *.pb`, with the name left out, destroys the first file and counts without it. It could
-   refuse to replace anything but a merged file.
 10. **What if a file has a section of its own after `VOTES`, such as `ANULADOS`?** That heading is
     read as a ballot, and the rows below it are counted. Stopping at any row of one word would also
     stop at a blank ballot.
@@ -41,6 +38,7 @@
 6. A project is never passed over while there's money for it at its turn, in order of votes.
 7. A number on my ballot means the project that my polling place listed under it, at that cost.
 8. Nothing is counted if two files name the same place, or differ on the budget, a limit or a cost.
+9. No slip in naming `--out` ever overwrites a polling place's file or the delegates' list.
 
 ## Other rules
 - A ballot is refused whole if its row can't be read, has no voter id, repeats a project or has a
@@ -71,4 +69,6 @@
   `PLACE:key`. A key or a column whose name is still taken gets `local_` before it.
 - In the merged file, text that a spreadsheet would run as a formula gets a `'` before it.
 - `--out` can't be one of the inputs, and a merged file can't be used as a polling place's.
+- `--out` is checked once, before any input is read. `/dev/stdout`, `/dev/stderr` and their numbered
+  names are always written to. Any other link is judged by the file that it leads to.
 - No option can be given twice, so all of the delegates' changes have to be in one list.

@@ -21,9 +21,16 @@ on standard error:
 Without `--out`, the merged file is printed. Add `--citywide-ids` if a `voter_id` means the same
 person at every polling place, so that nobody is counted at two of them.
 
+`--out` replaces a regular file only if it's empty or is a merged file. A merged file is recognized by
+its layout. It has the five sections under [The count](#the-count), in that order, each with its usual
+header and with rows as wide as that. Its `META` starts with the program's own nine keys, from
+`polling_places` to `min_length_as_cast`, and has no `subunit`. Its rows match `num_projects`,
+`num_votes` and `num_refused`, and the last one is ended. So one that was cut short, or saved again by
+a spreadsheet with padding or CR LF, is refused too. Remove it, or choose another name.
+
 The exit code is 0 if the count was made, even with refused ballots. It's 1 for a mistake in a file
-or files that disagree, 2 for a bad command line or an unreadable file, and 3 if the output can't be
-written.
+or files that disagree, 2 for a bad command line, an unreadable file or an `--out` that mustn't be
+replaced, and 3 if the output can't be written.
 
 ## A polling place's file
 It's UTF-8, with semicolons between cells and one row on each line, like
@@ -109,11 +116,15 @@ Each stage is proved for any input, whenever it finishes. That it never crashes 
   verdict. A refused one also has its row as it was sent.
 - Each standing project gets one row, with its own number, name, cost, votes and result.
 - Each input is checked not to be `--out` before it's read. Nothing is saved once a file has been
-  found to be unreadable or to have a mistake. The program has no other way to read or save a file.
+  found to be unreadable or to have a mistake.
+- Nothing is saved until `--out` has been checked. Unless it names a standard stream, a regular file
+  that isn't empty passes only by being recognized as a merged file. The program has no other way to
+  read or save a file.
 
 **Where the proofs stop.** These are only tested:
 - Recognizing a heading, splitting a row into cells, finding a column, and reading amounts and `META`.
   So is that a well-formed file or list is accepted.
+- Telling a merged file from any other, and that `--out` accepts what it should.
 - Which spellings are the same name or `voter_id`, and which letter an accented one sorts with.
 - That every row of the delegates' list is applied, and that the command hands each stage's result to
   the next.

@@ -51,7 +51,20 @@ fn main() -> u8 {
 }
 
 fn run(options: Options) {
-  claim never uses files except [io.is_same_file, io.reader, io.Reader.read_all, io.save_or_print]
+  claim never uses files except [
+    may_write_to,
+    io.is_same_file,
+    io.reader,
+    io.Reader.read_all,
+    io.save_or_print,
+  ]
+
+  // The only file that's saved is one that was found safe to write to.
+  claim before io.save_or_print(target, _) {
+    if target is some(path) {
+      any may_write_to(out) returned true { identical(out.path(), path) }
+    }
+  }
 
   // Each input is checked not to be the output.
   claim before io.reader(input) {
@@ -74,6 +87,8 @@ fn run(options: Options) {
         and changed.costs.get(award.candidate.project) == award.candidate.cost
     }
   }
+
+  if options.out is some(out) { check_out(out, options) }
 
   city = City(options.files.map(file => read_place(file, options.out))) catch Conflict(conflict) {
     fail Failure { trouble: :bad_input, message: conflict.message }
@@ -100,20 +115,68 @@ fn read_place(file: cli.File, out: cli.File?) -> Place {
   place.parse(contents) catch mistake { fail mistake_in(file, mistake) }
 }
 
-// Refuses a file that saving to `out` would destroy.
 fn read_input(file: cli.File, out: cli.File?) -> List<u8> {
   {
-    if out is some(target) and io.is_same_file(file.path(), target.path()) {
-      fail Failure {
-        trouble: :cannot_start,
-        message: "--out would overwrite the input {file.text()}",
-      }
-    }
-
+    if out is some(target) { check_not_same(file, target) }
     io.reader(file.path()).read_all()
   } catch io.Error(e) {
     fail Failure { trouble: :cannot_start, message: "{e.unquoted()}" }
   }
+}
+
+// Refuses an input that saving to `out` would destroy.
+fn check_not_same(input: cli.File, out: cli.File) {
+  if io.is_same_file(input.path(), out.path()) {
+    fail Failure {
+      trouble: :cannot_start,
+      message: "--out would overwrite the input {input.text()}",
+    }
+  }
+}
+
+fn check_out(out: cli.File, options: Options) {
+  {
+    if may_write_to(out) { return }
+
+    // If it's an input, that's the more useful thing to say.
+    for file in options.files { check_not_same(file, out) }
+    if options.changes is some(file) { check_not_same(file, out) }
+  } catch io.Error(e) {
+    fail Failure { trouble: :cannot_start, message: "{e.unquoted()}" }
+  }
+
+  message = "--out would overwrite {out.text()}, which isn't a merged file"
+  fail Failure { trouble: :cannot_start, message }
+}
+
+// Writing to one of these replaces nothing, even when it's redirected to a file.
+const standard_streams: [Str] = [
+  "/dev/stdout", "/dev/stderr", "/dev/fd/1", "/dev/fd/2", "/proc/self/fd/1", "/proc/self/fd/2",
+]
+
+fn may_write_to(out: cli.File) -> Bool {
+  claim never uses files except [files.read]
+
+  // A regular file that isn't empty has to be read, and found to be a merged file.
+  claim if succeeds and result and not standard_streams.has(out.text()) {
+    any io.stat(path) returned found {
+      identical(path, out.path())
+        and if found is some(stat) and stat.kind is :file and stat.size > 0 {
+          any io.File.read_all(opened, _) returned contents {
+            opened.name == path.display() and merged_file.is_merged(contents)
+          }
+        }
+    }
+  }
+
+  if standard_streams.has(out.text()) { return true }
+  stat = io.stat(out.path()) else return true
+  if stat.kind is not :file or stat.size == 0 { return true }
+
+  file = io.open(out.path())
+  file.read_exact(0, merged_file.opening.size) is some(start)
+    and start == merged_file.opening.bytes
+    and merged_file.is_merged(file.read_all())
 }
 
 fn mistake_in(file: cli.File, mistake: Mistake) -> Failure {

@@ -2,8 +2,8 @@
 import csv
 import random
 import server/scenarios {
-  CommandResult, check_all_or_nothing, check_concurrent, read_file, read_file_bytes, run_command,
-  write_file,
+  CommandResult, check_all_or_nothing, check_concurrent, main_host, read_file, read_file_bytes,
+  run_command, write_file,
 }
 import ./disguises
 import ./model
@@ -25,8 +25,40 @@ const expected_summary = """
 
   """
 
+// What an earlier count left in the file named out.
+const earlier = """
+  META
+  key;value
+  polling_places;Sul
+  vote_type;approval
+  rule;greedy
+  budget;100.00
+  funded_cost;100.00
+  num_projects;2
+  num_votes;1
+  num_refused;0
+  min_length_as_cast;1
+  PROJECTS
+  project_id;name;cost;votes;selected;listed_as
+  2;Ponte;100.00;1;1;Sul:2
+  1;Creche;100.00;0;0;Sul:1
+  CHANGES
+  project_id;name;cost;action;into;listed_as
+  VOTES
+  polling_place;line;voter_id;vote
+  Sul;12;1;2
+  REFUSED
+  polling_place;line;voter_id;reason;as_sent
+
+  """
+
 fn with_tool(scene: fn()) {
-  files: [(Str, [u8])] = [("centro", centro), ("ribeira", ribeira), ("list", list), ("out", "old")]
+  files: [(Str, [u8])] = [
+    ("centro", centro),
+    ("ribeira", ribeira),
+    ("list", list),
+    ("out", earlier),
+  ]
   scenarios.run(main, autostart: false, files: files, scene)
 }
 
@@ -59,7 +91,7 @@ test "a mistake is named, and nothing is written" with scenarios {
       == failed(1, "list, line 2: no polling place lists \"Asfalto da Rua das Flores\"")
     expect run_command("centro sul --out out") == failed(2, "sul: no such file or folder")
     expect run_command("--out out").exit_code == 2
-    expect read_file("out") == "old"
+    expect read_file("out") == earlier
   })
 }
 
@@ -89,12 +121,27 @@ test "a forgotten name after --out doesn't destroy a place's file or the list" w
   })
 }
 
+test "--out is refused before any mistake that its slip caused" with scenarios {
+  with_tool(() => {
+    expect run_command("--out centro ribeira --changes list") == not_replaced("centro")
+  })
+}
+
+test "--out doesn't replace a file that it can't read" with scenarios {
+  with_tool(() => {
+    main_host().edit_disk(disk => disk.denied = ["out"])
+    expect run_command("centro --out out") == failed(2, "out: access is denied")
+    main_host().edit_disk(disk => disk.denied = [])
+    expect read_file("out") == earlier
+  })
+}
+
 test "a second list of changes can't quietly replace the first" with scenarios {
   with_tool(() => {
     write_file("later", "action;project;into;cost\nwithdrawn;Ponte do Córrego")
     expect run_command("centro ribeira --changes list --changes later --out {each("out", "list")}")
       == failed(2, "--changes was given twice (see --help)")
-    expect read_file("out") == "old" and read_file("list") == list
+    expect read_file("out") == earlier and read_file("list") == list
   })
 }
 
@@ -190,6 +237,9 @@ test "--out replaces any merged file, and nothing else that has contents" (poll:
       expect read_file_bytes("out") == contents
     }
 
+    // The poll's files took these names.
+    write_file("centro", centro)
+    write_file("list", list)
     for contents in [merged, ""] {
       write_file("out", contents)
       expect run_command("centro ribeira --changes list --out out").exit_code == 0
