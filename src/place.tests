@@ -99,3 +99,10 @@ test "a blank ballot may leave off its vote, and a voter's name may have a comma
   expect marks_of("Ana Silva\n123.456.789-00;\nSilva, Bia;7")
     == [:choices([]), :choices([]), :choices([0])]
 }
+
+test "ballots under a stray heading or a second header aren't counted" {
+  expect marks_of(
+    "1;7\n{each("ANULADOS", "VOTOS NÃO VÁLIDOS;", "\"NULOS\";\"\"")}\n2;3\n3;3"
+  ) fails Mistake { line: some(13), .. }
+  expect marks_of("1;7\nAnulados\nVoter_ID;Vote\n2;3\n3;3") fails Mistake { line: some(14), .. }
+}
