@@ -5,6 +5,7 @@ import server/scenarios {
   CommandResult, check_all_or_nothing, check_concurrent, main_host, read_file, read_file_bytes,
   run_command, write_file,
 }
+import unicode
 import ./disguises
 import ./model
 import ./polls { Poll }
@@ -245,5 +246,42 @@ test "--out replaces any merged file, and nothing else that has contents" (poll:
       expect run_command("centro ribeira --changes list --out out").exit_code == 0
       expect read_file("out") == expected
     }
+  })
+}
+
+const heading_words: [Str] = ["ANULADOS", "NÃO", "VÁLIDOS,", "É", "(EM BRANCO)", "-- X --"]
+
+// Returns a heading in capitals, or the header of VOTES in any case, as a spreadsheet may save it.
+fn start_of_section(edit rng: random.Rng) -> Text {
+  header: [Str] = ["voter_id", "vote"]
+  cells: List<Text> = if rng.chance(0.5) {
+    [List.filled_by(1 + rng.below(3), _ => heading_words[rng.below(heading_words.size)]).join(" ")]
+  } else {
+    header.map(
+      name => name.chars
+        .map(letter => if rng.chance(0.5) { "{letter}" } else { unicode.upper("{letter}") })
+        .join("")
+    )
+  }
+
+  cells.map(cell => if rng.chance(0.5) { "\"{cell}\"" } else { " {cell} " }).join(";")
+    + ";".repeat(rng.below(3))
+}
+
+test "wherever a stray section starts among the ballots, the run stops there" (
+  poll: Poll,
+  seed: u32,
+) with scenarios {
+  var rng = random.new(seed)
+  busy = poll.with_crowd(edit rng)
+  site = busy.sites()[0]
+  line = busy.first_ballot_line(site) + rng.below(busy.station(site).votes.size + 1)
+  var rows = busy.place_file(site).lines().map(row => Text(row))
+  rows.insert(line - 1, "{start_of_section(edit rng)}\n7;1\n{start_of_section(edit rng)}")
+  with_tool(() => {
+    write_file("sent", disguises.with_unseen(rows.join("\n"), edit rng))
+    result = run_command("sent --out out")
+    expect result.exit_code == 1 and result.stderr.starts_with("ballot-merge: sent, line {line}: ")
+    expect read_file("out") == earlier
   })
 }

@@ -1,3 +1,5 @@
+import ./samples
+
 // The projects start on line 8.
 fn place_with(
   setting: Str = "",
@@ -105,4 +107,19 @@ test "ballots under a stray heading or a second header aren't counted" {
     "1;7\n{each("ANULADOS", "VOTOS NÃO VÁLIDOS;", "\"NULOS\";\"\"")}\n2;3\n3;3"
   ) fails Mistake { line: some(13), .. }
   expect marks_of("1;7\nAnulados\nVoter_ID;Vote\n2;3\n3;3") fails Mistake { line: some(14), .. }
+}
+
+test "a row that only resembles a heading or the header is still a ballot" {
+  blank = each("ana;", "A17;", "107", "Anulados", "JOÃO DA SÉ\u{662}", "JOãO", "---", "voter_id")
+  expect marks_of(blank) == [:choices([])]
+  expect marks_of("ANA;7\n;NULOS\nVOTER_ID;3\nANA,7\nvoter_id;vote;x")
+    is [:choices([0]), :spoiled(:no_voter_id), :choices([1]), :spoiled(_), :spoiled(_)]
+}
+
+test "a header is found again with its accents in another case, and its unnamed columns" {
+  file = samples.place_file("Sul", "7;Creche;10", "1;ana;7\n;VOTER_ID;VOTE;;SEÇÃO;")
+  expect parse(file.replace("voter_id;vote", ";voter_id;vote;;seção")) fails Mistake {
+    line: some(11),
+    ..,
+  }
 }
