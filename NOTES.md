@@ -16,9 +16,6 @@
 7. **Who wins a tie?** The cheaper project, and then the one whose name sorts first.
 8. **What's the exact layout of a file?** The spec gives none, so it follows Pabulib's .pb files, with
    approval ballots only.
-10. **What if a file has a section of its own after `VOTES`, such as `ANULADOS`?** That heading is
-    read as a ballot, and the rows below it are counted. Stopping at any row of one word would also
-    stop at a blank ballot.
 11. **What if a ballot's row has only the word meta, projects or votes?** It can't be told from a
     second heading, so the run stops and gives its line. Taking it for a ballot would turn the rows
     of a real second section into ballots.

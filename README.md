@@ -52,6 +52,12 @@ It's UTF-8, with semicolons between cells and one row on each line, like
 
 Amounts can be written as `1234.50`, `1234,50` or `R$ 1.234,50`.
 
+**A section of a place's own, such as annulled ballots, stops the run.** It's noticed at the first row
+below the header of `VOTES` that repeats that header, in any case, or has only its first cell filled,
+with a letter but no digit and no lower-case letter, as in `ANULADOS`. So a blank ballot from `ANA`
+stops the run too, while `ana;`, `A17;` and `107` are blank ballots. A heading such as `Anulados`, or
+one that isn't in the first cell, goes unnoticed if it has no header below it, and its rows are counted.
+
 **Projects are matched across places by name,** ignoring case and extra spaces. All the files must
 agree on the budget, the limits and each project's cost. If the summary shows a project at fewer
 places than you expect, look for a second spelling of it.
@@ -88,6 +94,8 @@ Each stage is proved for any input, whenever it finishes. That it never crashes 
 - Each row of `PROJECTS` becomes one project, with that row's number, name and cost.
 - Each row of `VOTES` becomes one ballot, with that row's line, voter and project numbers, or else
   marked as unreadable, as having no voter, or as having a number that its place doesn't list.
+- A row of `VOTES` that's recognized as starting another section stops the run. No other row there
+  keeps the rest from being read.
 - A row of the delegates' list that's accepted merges or withdraws just the project that it names,
   with its parts. A merged project costs what the row says, or else the sum of the two.
 
@@ -122,7 +130,7 @@ Each stage is proved for any input, whenever it finishes. That it never crashes 
   read or save a file.
 
 **Where the proofs stop.** These are only tested:
-- Recognizing a heading, splitting a row into cells, finding a column, and reading amounts and `META`.
+- Recognizing a heading or a repeated header, splitting a row into cells, finding a column, and reading amounts and `META`.
   So is that a well-formed file or list is accepted.
 - Telling a merged file from any other, and that `--out` accepts what it should.
 - Which spellings are the same name or `voter_id`, and which letter an accented one sorts with.

@@ -49,6 +49,14 @@ pub fn parse(file: [u8]) -> Place {
       }
   }
 
+  // None of those rows starts another section, whose ballots might have been annulled.
+  claim if succeeds {
+    sheet.lines(file) returns all
+      and sheet.sections(all, headings) returns parts
+      and Table(parts[2], vote_columns) returns rows
+      and every line in rows.lines { not starts_other_section(line, rows) }
+  }
+
   lines = sheet.lines(file)
   sections = sheet.sections(lines, headings)
   settings = meta.parse(sections[0])
@@ -118,7 +126,7 @@ pub fn name_key(name: Str) -> Text { unicode.name_key(unicode.words(name).join("
 // Whether this is the ballot on that line, with its voter and its choices, or its true damage.
 spec fn Slip.is_read_from(self, line: Line, rows: Table, listings: [Listing]) -> Bool {
   if @line != line.number or @text != line.text { return false }
-  if rows.row(line) returns row {
+  if line.cells() returns cells and rows.row_of(cells, line) returns row {
     @voter_id == row.cell("voter_id")
       and if @voter_id == "" {
         @marks is :spoiled(:no_voter_id)
@@ -156,10 +164,17 @@ spec fn is_index_of(positions: Map<Text, Size>, listings: [Listing]) -> Bool {
     and every number, at in positions { at < listings.size and listings[at].number == number }
 }
 
-// This can't fail, since a bad ballot mustn't hold up the others.
+spec fn starts_other_section(line: Line, rows: Table) -> Bool {
+  line.cells() returns cells and rows.is_ended_by(cells)
+}
+
 fn parse_slips(rows: Table, listings: [Listing]) -> List<Slip> {
-  claim result.size == rows.lines.size
-  claim every at, slip in result { slip.is_read_from(rows.lines[at], rows, listings) }
+  // A bad ballot mustn't hold up the others, so nothing else stops the run.
+  claim fails == any line in rows.lines { starts_other_section(line, rows) }
+  claim if succeeds { result.size == rows.lines.size }
+  claim if succeeds {
+    every at, slip in result { slip.is_read_from(rows.lines[at], rows, listings) }
+  }
 
   var positions = Map<Text, Size>()
   for at, listing in listings {
@@ -175,18 +190,17 @@ fn parse_slips(rows: Table, listings: [Listing]) -> List<Slip> {
 }
 
 fn parse_slip(rows: Table, line: Line, positions: Map<Text, Size>) -> Slip {
+  claim fails == starts_other_section(line, rows)
   claim every listings: List<Listing> {
-    if is_index_of(positions, listings) { result.is_read_from(line, rows, listings) }
+    if succeeds and is_index_of(positions, listings) { result.is_read_from(line, rows, listings) }
   }
 
-  row = rows.row(line) catch mistake {
-    return Slip {
-      line: line.number,
-      text: line.text,
-      marks: :spoiled(:unreadable(mistake.message)),
-    }
+  cells = line.cells() catch mistake { return unreadable(line, mistake) }
+  if rows.is_ended_by(cells) {
+    fail line.mistake("this seems to start another section, whose rows can't be counted")
   }
 
+  row = rows.row_of(cells, line) catch mistake { return unreadable(line, mistake) }
   voter_id = row.cell("voter_id")
   marks: Marks = if voter_id == "" {
     :spoiled(:no_voter_id)
@@ -196,6 +210,10 @@ fn parse_slip(rows: Table, line: Line, positions: Map<Text, Size>) -> Slip {
 
   details = row.details(except: vote_columns)
   Slip { line: line.number, text: line.text, voter_id, marks, details }
+}
+
+fn unreadable(line: Line, mistake: Mistake) -> Slip {
+  Slip { line: line.number, text: line.text, marks: :spoiled(:unreadable(mistake.message)) }
 }
 
 fn parse_vote(vote: Str, positions: Map<Text, Size>) -> Marks {

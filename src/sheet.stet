@@ -61,7 +61,7 @@ fn Line.is_heading(self, name: Str) -> Bool {
 
 // Returns the trimmed cells, without any empty ones at the end. Invisible characters are dropped
 // and accents are put in one form, so cells can be compared as they are.
-fn Line.cells(self) -> List<Text> {
+pub fn Line.cells(self) -> List<Text> {
   leniency = csv.Leniency { quotes: :allow_stray, trim_around_quotes: true }
   repaired = csv.repair(visible(@text).trim_end(), ';', leniency)
   var reader = csv.reader(repaired, ';')
@@ -189,16 +189,34 @@ pub fn Table.new(section: [Line], required: [Str]) -> Table {
   Table { columns, lines: section[1..] }
 }
 
+// Whether a row with these cells is a heading in capitals, or is the header again.
+pub fn Table.is_ended_by(self, cells: [Text]) -> Bool {
+  if cells is [only] and is_in_capitals(only) { return true }
+  cells.size == @columns.size
+    and every at, cell in cells { unicode.equals_no_case(cell, @columns[at]) }
+}
+
+// A digit makes it an id, such as A17.
+fn is_in_capitals(cell: Str) -> Bool {
+  cell.chars.any(unicode.is_letter)
+    and not cell.chars.any(character => unicode.is_digit(character) or unicode.is_lower(character))
+}
+
 pub type Row { columns: [Text], cells: List<Text> }
 
 const separators = ascii_set(",;\t")
 
-// A row may leave off cells at its end. But one with too many was probably split in the wrong
-// place, and a lone cell with a separator in it wasn't split at all.
 pub fn Table.row(self, line: Line) -> Row {
   from self
 
-  cells = line.cells()
+  @row_of(line.cells(), line)
+}
+
+// A row may leave off cells at its end. But one with too many was probably split in the wrong
+// place, and a lone cell with a separator in it wasn't split at all.
+pub fn Table.row_of(self, take cells: List<Text>, line: Line) -> Row {
+  from self
+
   if cells.size > @columns.size { fail line.mistake("it has more cells than the header") }
   if @columns.size > 1 and cells is [only] and only.find_in(separators) is not none {
     fail line.mistake("it's all in one cell")
