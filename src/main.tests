@@ -81,6 +81,15 @@ test "the example gives the same file in either order" with scenarios {
   })
 }
 
+test "a file that was cut short and has no num_votes is pointed out" with scenarios {
+  with_tool(() => {
+    write_file("cut", centro.replace("num_votes;6\n", "").replace("106;2\n", ""))
+    result = run_command("ribeira cut")
+    expect result.exit_code == 0
+    expect result.stderr.starts_with("Centro has no num_votes. Ballots read: 5\nProject ")
+  })
+}
+
 test "a mistake is named, and nothing is written" with scenarios {
   with_tool(() => {
     write_file("typo", centro.replace("45000.50", "45000.505"))
