@@ -175,6 +175,7 @@ fn expect_plain_count(poll: Poll, edit rng: random.Rng) {
     result = run_command("{sites.map(site => site.name).join(" ")} --changes list{flag}")
     expect result.exit_code == 0
     expect csv.rows(result.stdout, ';') == model.merged_rows(poll)
+    expect result.stderr.starts_with("{model.warnings(poll)}Project ")
     expect result.stderr.ends_with(model.totals(poll))
   })
 }

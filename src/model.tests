@@ -201,6 +201,18 @@ pub fn merged_rows(poll: Poll) -> List<List<Text>> {
   rows + outcome.refused
 }
 
+// Returns the lines that come before the summary's table.
+pub fn warnings(poll: Poll) -> Text {
+  var lines = ""
+  for site in poll.sites() {
+    station = poll.station(site)
+    if station.has_num_votes { continue }
+    lines += "{site.title} has no num_votes. Ballots read: {station.ballot_count()}\n"
+  }
+
+  lines
+}
+
 // Returns the lines that end the summary.
 pub fn totals(poll: Poll) -> Text {
   outcome = count(poll)

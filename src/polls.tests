@@ -48,6 +48,7 @@ pub data Station {
   is_respelled: Bool,
   notation: Notation,
   has_votes_first: Bool,
+  has_num_votes: Bool,
   is_from_spreadsheet: Bool,
   votes: List<Vote>,
 }
@@ -93,6 +94,8 @@ pub fn Vote.mishap(self) -> Mishap? { Mishap.all.get(@luck - 4) }
 pub fn Station.lists(self, work: Work) -> Bool {
   work != 5 and @omitted.0 != work and @omitted.1 != work
 }
+
+pub fn Station.ballot_count(self) -> Int { @votes.count(vote => vote.mishap() != :blank_row) }
 
 pub fn Station.number_of(self, work: Work) -> Str {
   ["0", "1", "01", "2", "10", "2b"][(work + @shift) % 6]
@@ -149,6 +152,7 @@ fn Poll.meta_and_projects(self, site: Site) -> List<Text> {
   ]
   if @min_cost is some(least) { rows.push("min_sum_cost;{@reais(least, station.notation)}") }
   if @max_cost() is some(most) { rows.push("max_sum_cost;{@reais(most, station.notation)}") }
+  if station.has_num_votes { rows.push("num_votes;{station.ballot_count()}") }
 
   rows.append(["PROJECTS", "project_id;cost;name"])
   for at in 0..6 {
