@@ -19,8 +19,6 @@
 11. **What if a ballot's row has only the word meta, projects or votes?** It can't be told from a
     second heading, so the run stops and gives its line. Taking it for a ballot would turn the rows
     of a real second section into ballots.
-12. **Must a file say how many ballots it has?** No. Without `num_votes`, a file that was cut short
-    is counted as far as it goes. Even with it, a cut within the last row can go unnoticed.
 13. **What about a cell under a column with no name?** It's dropped, since it may be a row number or
     a remark. But it could be the rest of a vote or a cost that was split by a semicolon.
 14. **Can two neighborhoods each have their own "Creche"?** Not under that name. At the same cost

@@ -50,6 +50,13 @@ It's UTF-8, with semicolons between cells and one row on each line, like
 | `min_sum_cost`, `max_sum_cost` | What a ballot's projects may cost together. |
 | `num_projects`, `num_votes` | If given, the file must have that many rows. |
 
+A place without `num_votes` gets a line above the summary's table, so that you can check that its file
+wasn't cut short. The number includes refused ballots.
+
+    Centro has no num_votes. Ballots read: 6
+
+Even with `num_votes`, a cut within the last row can go unnoticed.
+
 Amounts can be written as `1234.50`, `1234,50` or `R$ 1.234,50`.
 
 **A section of a place's own, such as annulled ballots, stops the run.** It's noticed at the first row
@@ -138,7 +145,8 @@ Each stage is proved for any input, whenever it finishes. That it never crashes 
   the next.
 - Which reason a ballot gets when several are true, and the words for each.
 - Putting the rows under their headings as text, the `vote` and `listed_as` cells, the merged file's
-  `META` and `CHANGES`, carried settings and columns, escaping formulas, and the summary.
+  `META` and `CHANGES`, carried settings and columns, escaping formulas, and the summary with
+  its lines about `num_votes`.
 
 The tests compare every cell of the merged file with a separate, plain count of generated elections.
 Those have one to four places, in any order, with different projects, numbers and spellings, amounts

@@ -18,10 +18,23 @@ pub fn render(city: City, outcome: Outcome) -> Text {
   spent = outcome.funded_cost()
   left = city.budget - spent
   """
-    {unicode.format_table(rows, [:left, :right, :right, :right])}
+    {unchecked_totals(city)}{unicode.format_table(rows, [:left, :right, :right, :right])}
     Ballots: {outcome.counted()} counted, {outcome.refused()} refused
     Funded: {money.show(spent)} of {money.show(city.budget)}, leaving {money.show(left)}
     """
+}
+
+// Without num_votes, only a person can tell whether a place's file was cut short.
+fn unchecked_totals(city: City) -> Text {
+  var ballots_read = List.filled(city.places.size, 0), lines = ""
+  for entry in city.entries { ballots_read[entry.place] += 1 }
+  for at, place in city.places {
+    if place.ballot_count is none {
+      lines.add("{place.place_name} has no num_votes. Ballots read: {ballots_read[at]}\n")
+    }
+  }
+
+  lines
 }
 
 fn describe(award: Award) -> Str {

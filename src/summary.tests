@@ -7,6 +7,8 @@ test "the summary says why each project was or wasn't funded" {
     sample_place("Sul", "1;Ponte;1\n2;Praça;60"),
   ])
   expect render(city, city.election(Slate(city.listed_costs()), :local).count()) == """
+    Centro has no num_votes. Ballots read: 3
+    Sul has no num_votes. Ballots read: 0
     Project  Places  Votes      Cost  Result
     Praça    2 of 2      2  R$ 60,00  funded
     Creche   1 of 2      1  R$ 50,00  too little money left
@@ -19,9 +21,11 @@ test "the summary says why each project was or wasn't funded" {
 
 test "the summary shows a project that one of several places spells differently" {
   names: [Str] = ["Centro", "Leste", "Norte", "Sul"]
-  city = City(
-    names.map(name => sample_place(name, if name == "Sul" { "1;Praca;1" } else { "1;Praça;1" }))
-  )
+  city = City(names.map(name => {
+    projects = if name == "Sul" { "1;Praca;1" } else { "1;Praça;1" }
+    sample_place(name, projects, settings: "budget;100\nnum_votes;0")
+  }))
+
   expect render(city, city.election(Slate(city.listed_costs()), :local).count()).starts_with("""
     Project  Places  Votes     Cost  Result
     Praca    1 of 4      0  R$ 1,00  no votes
