@@ -123,3 +123,13 @@ test "a header is found again with its accents in another case, and its unnamed 
     ..,
   }
 }
+
+test "half of a vote or of a cost can't vanish under a column with no name" {
+  file = samples.place_file("Sul", "1;Creche;100\n2;Ponte;5", "1;1;2")
+  expect parse(file.replace("voter_id;vote", "voter_id;vote;;sex")).slips[0].marks
+    == :spoiled(:unreadable("it has a cell under a column with no name"))
+  expect parse_listings(sheet.lines("project_id;cost;;name\n1;100;50;Creche")) fails Mistake {
+    line: some(2),
+    ..,
+  }
+}
