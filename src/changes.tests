@@ -41,3 +41,12 @@ test "a row that can't be understood is a mistake" {
   expect complaint("merged;A;B;lots") == "\"lots\" isn't an amount in reais"
   expect after("merged;A;B", "1;A;92233720368547758\n2;B;1") fails Mistake { line: some(2), .. }
 }
+
+test "half of a merged cost can't vanish under a column with no name" {
+  city = City([sample_place("Centro", "1;A;10\n2;B;20")])
+  var slate = Slate(city.listed_costs())
+  expect apply("action;project;into;cost;;note\nmerged;A;B;25;50", city, edit slate) fails Mistake {
+    line: some(2),
+    ..,
+  }
+}

@@ -72,3 +72,10 @@ test "other settings and remarks aren't taken for mistyped checks" {
   meta = with_more("num_votes_online;5\nminutes;x\nmax_sum_points;\nnome do mesário;\nConferido")
   expect meta.details.map(detail => detail.name).sorted() == ["minutes", "num_votes_online"]
 }
+
+test "half of a setting can't vanish under a column with no name" {
+  expect parse(sheet.lines("key;value;;note\nsubunit;Sul\nbudget;100;50")) fails Mistake {
+    line: some(3),
+    ..,
+  }
+}

@@ -217,6 +217,14 @@ pub fn Table.row(self, line: Line) -> Row {
 pub fn Table.row_of(self, take cells: List<Text>, line: Line) -> Row {
   from self
 
+  // No filled cell is out of reach, except before the first named column, as a row number is.
+  claim if succeeds {
+    result.cells == old cells and result.columns == @columns and every at, cell in result.cells {
+      at < @columns.size
+        and (cell == "" or @columns[at] != "" or every earlier in 0..at { @columns[earlier] == "" })
+    }
+  }
+
   if cells.size > @columns.size { fail line.mistake("it has more cells than the header") }
   if @columns.size > 1 and cells is [only] and only.find_in(separators) is not none {
     fail line.mistake("it's all in one cell")

@@ -48,3 +48,23 @@ test "a bad header or row is a mistake on its own line" {
 test "another encoding is refused, and not guessed at" {
   expect lines(['S', 0xe3, 'o']) fails Mistake { line: none, .. }
 }
+
+test "a row is read just if each filled cell has a name, or comes before all of the names" {
+  names: [Str] = [each("", "a"), each("", "b"), each("", "c"), each("", "d"), "e"]
+  cells: [Str] = [each("", "1"), each("", "2"), each("", "3"), each("", "4"), each("", "5")]
+  all = lines("{names.join(";")}\n{cells.join(";")}")
+  rows = Table(all, ["e"])
+  line = rows.lines.first() else return
+
+  first_named = names.find_where(name => name != "") else 0
+  to_keep = cells[first_named..].filter(cell => cell != "")
+  if (every at in first_named..5 { names[at] != "" or cells[at] == "" }) {
+    expect rows.row(line).details(except: []).map(detail => detail.value).join(";")
+      == to_keep.join(";")
+  } else {
+    expect rows.row(line) fails Mistake {
+      line: some(2),
+      message: "it has a cell under a column with no name",
+    }
+  }
+}
