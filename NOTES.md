@@ -19,8 +19,6 @@
 11. **What if a ballot's row has only the word meta, projects or votes?** It can't be told from a
     second heading, so the run stops and gives its line. Taking it for a ballot would turn the rows
     of a real second section into ballots.
-13. **What about a cell under a column with no name?** It's dropped, since it may be a row number or
-    a remark. But it could be the rest of a vote or a cost that was split by a semicolon.
 14. **Can two neighborhoods each have their own "Creche"?** Not under that name. At the same cost
     they're taken for one project, and at different costs the run stops.
 
@@ -58,6 +56,9 @@
 - A file is rejected if a limit, a count or `vote_type` has the wrong punctuation, as in `max length;3`
   or `num_votes: 7`.
 - A row can't be read if it's all in one cell that has a comma, a semicolon or a tab, as `ana,7,3` is.
+- A row can't be read if it has more cells than its header, or a filled cell under an unnamed column
+  between named ones. If both are true, the first is the reason given. Unnamed columns before the first
+  named one, such as row numbers, are ignored.
 - A row of only semicolons, quotes and spaces is skipped. A row may leave off empty cells at its end.
 - Other settings and named columns are carried into the merged file, except for a place's own `votes`,
   `score` and `selected`. A setting that the places don't all share, or whose key is taken, becomes

@@ -98,6 +98,7 @@ Each stage is proved for any input, whenever it finishes. That it never crashes 
 
 **Reading**
 - No row of a place's file is lost. Each one that isn't blank is a heading or is in a section.
+- In a row that's read, each filled cell is under a named column, or comes before the first of them.
 - Each row of `PROJECTS` becomes one project, with that row's number, name and cost.
 - Each row of `VOTES` becomes one ballot, with that row's line, voter and project numbers, or else
   marked as unreadable, as having no voter, or as having a number that its place doesn't list.

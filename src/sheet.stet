@@ -212,8 +212,8 @@ pub fn Table.row(self, line: Line) -> Row {
   @row_of(line.cells(), line)
 }
 
-// A row may leave off cells at its end. But one with too many was probably split in the wrong
-// place, and a lone cell with a separator in it wasn't split at all.
+// A row may leave off cells at its end. But one with too many, or with one between the named
+// columns, was probably split in the wrong place. A lone cell with a separator wasn't split at all.
 pub fn Table.row_of(self, take cells: List<Text>, line: Line) -> Row {
   from self
 
@@ -228,6 +228,15 @@ pub fn Table.row_of(self, take cells: List<Text>, line: Line) -> Row {
   if cells.size > @columns.size { fail line.mistake("it has more cells than the header") }
   if @columns.size > 1 and cells is [only] and only.find_in(separators) is not none {
     fail line.mistake("it's all in one cell")
+  }
+
+  var is_past_a_name = false
+  for at, cell in cells {
+    if @columns[at] != "" {
+      is_past_a_name = true
+    } else if is_past_a_name and cell != "" {
+      fail line.mistake("it has a cell under a column with no name")
+    }
   }
 
   Row { columns: @columns, cells }

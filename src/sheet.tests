@@ -33,7 +33,7 @@ test "a no-break space around a cell is trimmed, so it can't make a second voter
 }
 
 test "a detail needs both a column's name and a value" {
-  all = lines("a;;b;;c;d\n1;2;3;4;;6")
+  all = lines(";a;;b;c;d\n0;1;;3;;6")
   rows = Table(all, ["b"])
   expect rows.row(rows.lines[0]).details(except: ["b"])
     == [Detail { name: "a", value: "1" }, Detail { name: "d", value: "6" }]
