@@ -133,3 +133,7 @@ test "half of a vote or of a cost can't vanish under a column with no name" {
     ..,
   }
 }
+
+test "a DOS end-of-file mark is neither a voter nor part of a vote" {
+  expect marks_of("2;7{each("\n", "\r\n", "")}\u{1a}") == [:choices([0])]
+}
