@@ -3,6 +3,7 @@ import random
 import unicode
 
 const invisibles: [Str] = [
+  "\u{1a}",
   "\u{ad}",
   "\u{34f}",
   "\u{200b}",

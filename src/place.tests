@@ -137,3 +137,16 @@ test "half of a vote or of a cost can't vanish under a column with no name" {
 test "a DOS end-of-file mark is neither a voter nor part of a vote" {
   expect marks_of("2;7{each("\n", "\r\n", "")}\u{1a}") == [:choices([0])]
 }
+
+test "a DOS end-of-file mark changes nothing, wherever it is in a file of plain ASCII" {
+  file =
+    samples.place_file("Sul", "7;\"Creche\";10", "ana;7\r\n;;\nbia\n", "budget;100\nnum_votes;2")
+  plain = parse(file)
+  for at in 0..=file.size {
+    var marked = parse("{file[..at]}\u{1a}{file[at..]}")
+
+    // A row's text is kept as it was sent.
+    for edit slip in marked.slips { slip.text = slip.text.replace("\u{1a}", "").trim_end() }
+    expect marked == plain
+  }
+}
