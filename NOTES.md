@@ -44,9 +44,9 @@
 - Accents tell names apart, so Praça isn't Praca. One place can't list the same name twice, and two
   files can't name the same place.
 - Any kind of space in a name, such as a no-break or a thin one, matches a plain space.
-- Invisible characters, such as a zero-width space, a soft hyphen or a spare CR at a line's end, are
-  dropped from every cell. An accent that's stored apart from its letter is joined to it. Other
-  control characters are kept, so a row with only a DOS end-of-file mark is read as a blank ballot.
+- Invisible characters, such as a zero-width space, a soft hyphen, a DOS end-of-file mark or a spare
+  CR at a line's end, are dropped from every cell. Other control characters are kept. An accent that's
+  stored apart from its letter is joined to it. A refused ballot's `as_sent` is left as it was.
 - A project with no votes isn't funded.
 - A merged project keeps the name of the one that it was merged into. Withdrawing it withdraws all
   of its parts. The delegates' list can't name a project that an earlier row removed.

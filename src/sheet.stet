@@ -9,21 +9,28 @@ pub data Mistake { line: Size? = none, message: Text }
 
 pub data Line { number: Size, text: Str }
 
+// U+001A is the mark that DOS puts at the end of a file. It's the only one of these in ASCII.
+fn is_invisible(character: Char) -> Bool {
+  character == '\u{1a}' or unicode.is_default_ignorable(character)
+}
+
 // What a spreadsheet may put around a heading, or on a row that looks blank.
 fn is_padding(character: Char) -> Bool {
-  character is ';' | '"' or character.is_space() or unicode.is_default_ignorable(character)
+  character is ';' | '"' or character.is_space() or is_invisible(character)
 }
 
 spec fn is_blank(text: Str) -> Bool {
   every character in text.chars {
-    character is ';' | '"' or character.is_space() or unicode.is_default_ignorable(character)
+    character is ';' | '"' | '\u{1a}'
+      or character.is_space()
+      or unicode.is_default_ignorable(character)
   }
 }
 
 // Drops characters such as zero-width spaces, which would tell apart text that looks the same.
 fn visible(text: Str) -> Text {
-  if text.is_ascii() { return text }
-  unicode.split_where(text, unicode.is_default_ignorable).join("")
+  if text.is_ascii() and not text.has('\u{1a}') { return text }
+  unicode.split_where(text, is_invisible).join("")
 }
 
 // Returns the lines that aren't blank.
