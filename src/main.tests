@@ -9,6 +9,7 @@ import unicode
 import ./disguises
 import ./model
 import ./polls { Poll }
+import ./samples { place_file }
 
 const centro: Str = embed "../example/centro.pb"
 const ribeira: Str = embed "../example/ribeira.pb"
@@ -293,5 +294,117 @@ test "wherever a stray section starts among the ballots, the run stops there" (
     result = run_command("sent --out out")
     expect result.exit_code == 1 and result.stderr.starts_with("ballot-merge: sent, line {line}: ")
     expect read_file("out") == earlier
+  })
+}
+
+const two_projects = "1;Creche;100\n2;Ponte;100"
+
+test "a count that's printed or saved names the place without num_votes" with scenarios {
+  merged = """
+    META
+    key;value
+    polling_places;Centro,Sul
+    vote_type;approval
+    rule;greedy
+    budget;100.00
+    funded_cost;100.00
+    num_projects;2
+    num_votes;3
+    num_refused;1
+    min_length_as_cast;1
+    PROJECTS
+    project_id;name;cost;votes;selected;listed_as
+    1;Creche;100.00;2;1;Centro:1,Sul:1
+    2;Ponte;100.00;1;0;Centro:2,Sul:2
+    CHANGES
+    project_id;name;cost;action;into;listed_as
+    VOTES
+    polling_place;line;voter_id;vote
+    Centro;11;1;1
+    Centro;12;2;1
+    Sul;12;1;2
+    REFUSED
+    polling_place;line;voter_id;reason;as_sent
+    Centro;13;3;its polling place has no project 9;"3;9"
+
+    """
+  with_tool(() => {
+    write_file("centro.pb", place_file("Centro", two_projects, "1;1\n2;1\n3;9"))
+    write_file("sul.pb", place_file("Sul", two_projects, "1;2", "budget;100\nnum_votes;1"))
+    expect run_command("--out centro.pb sul.pb") == not_replaced("centro.pb")
+
+    printed = run_command("centro.pb sul.pb")
+    expect printed.exit_code == 0 and printed.stdout == merged
+    expect printed.stderr.starts_with("Centro has no num_votes. Ballots read: 3\nProject ")
+    expect run_command("centro.pb sul.pb --out out") == CommandResult { stderr: printed.stderr }
+    expect read_file("out") == merged
+  })
+}
+
+test "unnamed columns, blank ballots and end-of-file marks in one count" with scenarios {
+  settings = "budget;100\nmin_length;0"
+  first = place_file(
+    "Centro",
+    two_projects,
+    "1;1;2\n2;2;;F\nana;\nA17;\n107\n\u{1a}",
+    "{settings}\nnum_votes;5",
+  )
+  second = place_file("Sul", two_projects, "0;1;1\n1;ANA;2\u{1a}", settings)
+  merged = """
+    META
+    key;value
+    polling_places;Centro,Sul
+    vote_type;approval
+    rule;greedy
+    budget;100.00
+    funded_cost;100.00
+    num_projects;2
+    num_votes;6
+    num_refused;1
+    min_length_as_cast;0
+    PROJECTS
+    project_id;name;cost;votes;selected;listed_as
+    2;Ponte;100.00;2;1;Centro:2,Sul:2
+    1;Creche;100.00;1;0;Centro:1,Sul:1
+    CHANGES
+    project_id;name;cost;action;into;listed_as
+    VOTES
+    polling_place;line;voter_id;vote;sex
+    Centro;14;2;2;F
+    Centro;15;ana;;
+    Centro;16;A17;;
+    Centro;17;107;;
+    Sul;12;1;1;
+    Sul;13;ANA;2;
+    REFUSED
+    polling_place;line;voter_id;reason;as_sent
+    Centro;13;;its row can't be read: it has a cell under a column with no name;"1;1;2"
+
+    """
+  with_tool(() => {
+    write_file("centro.pb", first.replace("voter_id;vote", "voter_id;vote;;sex"))
+    write_file("sul.pb", second.replace("voter_id;vote", ";voter_id;vote"))
+    result = run_command("centro.pb sul.pb")
+    expect result.exit_code == 0 and result.stdout == merged
+    expect result.stderr.starts_with("Sul has no num_votes. Ballots read: 2\nProject ")
+  })
+}
+
+test "a stray section or a split cost stops the run at its line" with scenarios {
+  stray = "this seems to start another section, whose rows can't be counted"
+  (file, message) = each(
+    (place_file("Centro", two_projects, "1;1\nVOTOS NÃO VÁLIDOS;\n2;2\n3;2"), "line 12: {stray}"),
+    (
+      place_file("Centro", two_projects, "1;1\nAnulados\nVoter_ID;Vote\n2;2\n3;2"),
+      "line 13: {stray}",
+    ),
+    (
+      place_file("Centro", "1;100;50;Creche", "1;1").replace("name;cost", "cost;;name"),
+      "line 7: it has a cell under a column with no name",
+    ),
+  )
+  with_tool(() => {
+    write_file("centro.pb", file)
+    expect run_command("centro.pb") == failed(1, "centro.pb, {message}")
   })
 }

@@ -32,6 +32,8 @@ awk 'BEGIN {
   for (p in votes) print "Obra " p, votes[p] > "expected"
 }'
 
+# The second run has to recognize the first one's file, and replace it.
+"$PROGRAM" ./*.pb --out merged.csv 2> summary
 start=$(date +%s)
 "$PROGRAM" ./*.pb --changes changes.csv --out merged.csv 2> summary
 echo "500,000 ballots took $(( $(date +%s) - start )) s"
