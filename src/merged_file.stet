@@ -278,7 +278,7 @@ pub fn is_merged(file: [u8]) -> Bool {
 
   [_, projects, _, counted, refused] = row_counts else return false
   settings.keys().first_items(first_keys.size) == first_keys
-    and not settings.has("subunit")
+    and not settings.any((key, _) => key.equals_no_case_ascii("subunit"))
     and settings.get("num_projects") == "{projects}"
     and settings.get("num_votes") == "{counted}"
     and settings.get("num_refused") == "{refused}"

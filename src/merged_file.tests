@@ -227,6 +227,7 @@ test "a merged file isn't recognized with a part lost, added or changed" {
     ("4;\"D;E\";80.00;0;0;Sul:6\n", ""),
     ("Sul;14;ana;2\n", ""),
     ("PROJECTS\n", "subunit;Sul\nPROJECTS\n"),
+    ("PROJECTS\n", "Subunit;Sul\nPROJECTS\n"),
     ("CHANGES\n", "\nCHANGES\n"),
     ("CHANGES", "ANULADOS"),
     ("line;voter_id;vote", "line;voter;vote"),
