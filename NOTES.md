@@ -1,26 +1,7 @@
 # Notes
 
 ## Open questions about the spec
-1. **Do the voting limits apply to a ballot as it was cast, or as it's rewritten?** As it was cast,
-   with the costs that the voter saw. Otherwise a merge could push a good ballot below the minimum
-   or above the spending limit, and it wouldn't give the merged project its vote. So a ballot with
-   too many choices also stays refused when a merge would bring it within the limit.
-2. **Does "while the money lasts" stop at the first project that doesn't fit?** No. That project is
-   passed over, and the money goes on to the next that fits.
-3. **How is one project recognized under different numbers?** By its name. Two spellings of a name
-   are two projects, until the delegates merge them.
-4. **Is there one budget, or one for each polling place?** One for the city, which every file repeats.
-5. **Do voter ids mean the same at every polling place?** Only if the operator says so. Places that
-   each count from 1 would otherwise lose most of their ballots.
-6. **What does a merged project cost?** What the delegates say, or else the sum of its parts.
-7. **Who wins a tie?** The cheaper project, and then the one whose name sorts first.
-8. **What's the exact layout of a file?** The spec gives none, so it follows Pabulib's .pb files, with
-   approval ballots only.
-11. **What if a ballot's row has only the word meta, projects or votes?** It can't be told from a
-    second heading, so the run stops and gives its line. Taking it for a ballot would turn the rows
-    of a real second section into ballots.
-14. **Can two neighborhoods each have their own "Creche"?** Not under that name. At the same cost
-    they're taken for one project, and at different costs the run stops.
+None.
 
 ## Rules that must always hold
 1. The funded projects never cost more than the budget, even by a cent.
@@ -34,6 +15,19 @@
 9. No slip in naming `--out` ever overwrites a polling place's file or the delegates' list.
 
 ## Other rules
+- Files follow Pabulib's .pb layout, with approval ballots only.
+- There's one budget for the city, which every file repeats.
+- The limits apply to a ballot as it was cast, with the costs that the voter saw. So a merge can't put
+  a good ballot outside them, and a ballot with too many choices stays refused after a merge.
+- A project that doesn't fit is passed over, and the money goes on to the next that fits. A tie goes to
+  the cheaper project, and then to the one whose name sorts first.
+- A project is recognized by its name. Two spellings are two projects, until the delegates merge them.
+- Two neighborhoods can't each have their own "Creche" under that name. At the same cost they're taken
+  for one project, and at different costs the run stops.
+- A merged project costs what the delegates say, or else the sum of its parts.
+- A voter id means the same person at every polling place only with `--citywide-ids`.
+- A ballot's row with only the word meta, projects or votes is taken for a second heading, so the run
+  stops and gives its line.
 - A ballot is refused whole if its row can't be read, has no voter id, repeats a project or has a
   number that its place doesn't list. Any other mistake in a file stops the run, and nothing is saved.
 - A CR alone doesn't end a row. Ballots that are joined by one are refused together, as one row.
