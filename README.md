@@ -102,8 +102,8 @@ Each stage is proved for any input, whenever it finishes. That it never crashes 
 - Each row of `PROJECTS` becomes one project, with that row's number, name and cost.
 - Each row of `VOTES` becomes one ballot, with that row's line, voter and project numbers, or else
   marked as unreadable, as having no voter, or as having a number that its place doesn't list.
-- A row of `VOTES` that's recognized as starting another section stops the run. No other row there
-  keeps the rest from being read.
+- Once the sections are found, reading the ballots stops just if a row is recognized as starting
+  another section. An unreadable ballot doesn't hold up the rest.
 - A row of the delegates' list that's accepted merges or withdraws just the project that it names,
   with its parts. A merged project costs what the row says, or else the sum of the two.
 
@@ -138,8 +138,8 @@ Each stage is proved for any input, whenever it finishes. That it never crashes 
   read or save a file.
 
 **Where the proofs stop.** These are only tested:
-- Recognizing a heading or a repeated header, splitting a row into cells, finding a column, and reading amounts and `META`.
-  So is that a well-formed file or list is accepted.
+- Recognizing a heading or a repeated header, splitting a row into cells, finding a column, and
+  reading amounts and `META`. So is that a well-formed file or list is accepted.
 - Telling a merged file from any other, and that `--out` accepts what it should.
 - Which spellings are the same name or `voter_id`, and which letter an accented one sorts with.
 - That every row of the delegates' list is applied, and that the command hands each stage's result to

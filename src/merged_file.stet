@@ -255,7 +255,7 @@ const first_keys: List<Text> = [
   "num_refused", "min_length_as_cast",
 ]
 
-// Whether the file is laid out as `render` lays one out, with no row missing or added.
+// Whether the file is laid out as `render` lays one out, with as many rows as its totals say.
 pub fn is_merged(file: [u8]) -> Bool {
   text = file.utf8() else return false
   if not (text.starts_with(opening) and text.ends_with("\n")) { return false }
