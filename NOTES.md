@@ -10,9 +10,16 @@ None.
 4. A withdrawn project gets no votes and no money, and my other choices still count.
 5. A ballot that broke the voting limits isn't counted, and nobody is counted twice.
 6. A project is never passed over while there's money for it at its turn, in order of votes.
-7. A number on my ballot means the project that my polling place listed under it, at that cost.
-8. Nothing is counted if two files name the same place, or differ on the budget, a limit or a cost.
-9. No slip in naming `--out` ever overwrites a polling place's file or the delegates' list.
+7. A number on my ballot means the project that my polling place listed under it, at that cost,
+   unless the catalog gives that listing another name or settles its project's cost.
+8. Nothing is counted if two files name the same place, or differ on the budget, a limit or a cost
+   that the catalog doesn't settle.
+9. No slip in naming `--out` ever overwrites a polling place's file, the delegates' list or the catalog.
+10. Whenever a listing is counted under another name or cost than its place sent, the merged file
+    shows it.
+11. A catalog never changes whether my ballot is within the voting limits.
+12. Without `--catalog` or `--listings`, the same files give the same merged file as they did before
+    there were catalogs.
 
 ## Other rules
 - Files follow Pabulib's .pb layout, with approval ballots only.
@@ -21,9 +28,19 @@ None.
   a good ballot outside them, and a ballot with too many choices stays refused after a merge.
 - A project that doesn't fit is passed over, and the money goes on to the next that fits. A tie goes to
   the cheaper project, and then to the one whose name sorts first.
-- A project is recognized by its name. Two spellings are two projects, until the delegates merge them.
-- Two neighborhoods can't each have their own "Creche" under that name. At the same cost they're taken
-  for one project, and at different costs the run stops.
+- A project is recognized by its name. Two spellings are two projects, until the catalog gives them one
+  name or the delegates merge them.
+- Two neighborhoods can each have their own "Creche" only if the catalog renames one. Otherwise, at the
+  same cost they're taken for one project, and at different costs the run stops.
+- A project is spelled as at the first place that lists it, after the catalog's names are applied. A
+  name that the catalog changes only in case or spacing still matches, so it isn't in `CATALOG`.
+- A catalog's row settles the cost of the project that its listing ends up in. Two rows may settle one
+  project at the same cost. A row with neither a name nor a cost changes nothing, but still has to name
+  a listing that no earlier row had.
+- `--listings` writes a `'` before a place or a number that looks like a formula. A catalog may keep it.
+- `--listings` prints no summary and no warnings.
+- The `Same project?` line is only about accents, including the cedilla and the tilde. Names that
+  differ in a dash or an apostrophe don't get one.
 - A merged project costs what the delegates say, or else the sum of its parts.
 - A voter id means the same person at every polling place only with `--citywide-ids`.
 - A ballot's row with only the word meta, projects or votes is taken for a second heading, so the run
@@ -35,8 +52,8 @@ None.
 - A voter's first ballot within the limits is their only one. With `--citywide-ids`, "first" goes by
   the places' names, so the order of the files never matters.
 - Voter ids and project numbers are compared as they're written, so 07 isn't 7.
-- Accents tell names apart, so Praça isn't Praca. One place can't list the same name twice, and two
-  files can't name the same place.
+- Accents tell names apart, so Praça isn't Praca. One place can't list the same name twice, once the
+  catalog's names are applied, and two files can't name the same place.
 - Any kind of space in a name, such as a no-break or a thin one, matches a plain space.
 - Invisible characters, such as a zero-width space, a soft hyphen, a DOS end-of-file mark or a spare
   CR at a line's end, are dropped from every cell. Other control characters are kept. An accent that's
@@ -61,4 +78,5 @@ None.
 - `--out` can't be one of the inputs, and a merged file can't be used as a polling place's.
 - `--out` is checked once, before any input is read. `/dev/stdout`, `/dev/stderr` and their numbered
   names are always written to. Any other link is judged by the file that it leads to.
-- No option can be given twice, so all of the delegates' changes have to be in one list.
+- No option can be given twice, so all of the delegates' changes have to be in one list, and there's
+  only one catalog.
