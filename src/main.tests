@@ -408,3 +408,39 @@ test "a stray section or a split cost stops the run at its line" with scenarios 
     expect run_command("centro.pb") == failed(1, "centro.pb, {message}")
   })
 }
+
+test "two spellings stay two projects, with a warning" with scenarios {
+  with_tool(() => {
+    write_file("centro.pb", place_file("Centro", "1;Praça;40", "1;1"))
+    write_file("sul.pb", place_file("Sul", "1;Praca;40", "1;1"))
+    result = run_command("centro.pb sul.pb")
+    expect result.exit_code == 0
+      and result.stderr.contains("\nSame project? Praca / Praça\nProject ")
+    expect result.stdout == """
+      META
+      key;value
+      polling_places;Centro,Sul
+      vote_type;approval
+      rule;greedy
+      budget;100.00
+      funded_cost;80.00
+      num_projects;2
+      num_votes;2
+      num_refused;0
+      min_length_as_cast;1
+      PROJECTS
+      project_id;name;cost;votes;selected;listed_as
+      1;Praca;40.00;1;1;Sul:1
+      2;Praça;40.00;1;1;Centro:1
+      CHANGES
+      project_id;name;cost;action;into;listed_as
+      VOTES
+      polling_place;line;voter_id;vote
+      Centro;10;1;2
+      Sul;10;1;1
+      REFUSED
+      polling_place;line;voter_id;reason;as_sent
+
+      """
+  })
+}

@@ -143,11 +143,14 @@ fn Count.spent(self) -> Int {
 fn id_of(poll: Poll, work: Work) -> Text { "{listed_works(poll).count(other => other <= work)}" }
 
 // A project is spelled as the first place to list it spells it, with its accents composed.
+fn title_of(poll: Poll, work: Work) -> Text {
+  unicode.nfc(name_of(work, poll.station(sites_listing(poll, work)[0]).is_respelled))
+}
+
 fn project_row(poll: Poll, work: Work, results: [Text]) -> List<Text> {
   sites = sites_listing(poll, work)
   listed_as = sites.map(site => "{site.title}:{poll.station(site).number_of(work)}").join(",")
-  name = unicode.nfc(name_of(work, poll.station(sites[0]).is_respelled))
-  [id_of(poll, work), name] + results + [listed_as]
+  [id_of(poll, work), title_of(poll, work)] + results + [listed_as]
 }
 
 fn meta_section(poll: Poll, outcome: Count) -> Rows {
@@ -208,6 +211,11 @@ pub fn warnings(poll: Poll) -> Text {
     station = poll.station(site)
     if station.has_num_votes { continue }
     lines += "{site.title} has no num_votes. Ballots read: {station.ballot_count()}\n"
+  }
+
+  // Only works 3 and 4 differ just in an accent.
+  if decide(poll).1.count(group => group.leader >= 3) == 2 {
+    lines += "Same project? {title_of(poll, 3)} / {title_of(poll, 4)}\n"
   }
 
   lines

@@ -4,6 +4,7 @@ import ./city { City }
 import ./election { Outcome }
 import ./funding { Award, Candidate }
 import ./money
+import ./place { name_key }
 
 pub fn render(city: City, outcome: Outcome) -> Text {
   // A project that fewer places list than expected may be spelled in two ways.
@@ -17,8 +18,9 @@ pub fn render(city: City, outcome: Outcome) -> Text {
 
   spent = outcome.funded_cost()
   left = city.budget - spent
+  warnings = unchecked_totals(city) + similar_names(city, outcome.awards)
   """
-    {unchecked_totals(city)}{unicode.format_table(rows, [:left, :right, :right, :right])}
+    {warnings}{unicode.format_table(rows, [:left, :right, :right, :right])}
     Ballots: {outcome.counted()} counted, {outcome.refused()} refused
     Funded: {money.show(spent)} of {money.show(city.budget)}, leaving {money.show(left)}
     """
@@ -35,6 +37,23 @@ fn unchecked_totals(city: City) -> Text {
   }
 
   lines
+}
+
+// Standing projects whose names differ only in accents may be one project, with its votes split.
+fn similar_names(city: City, awards: [Award]) -> Text {
+  standing = awards.map(award => award.candidate.project).sorted()
+  names = standing.map(project => city.projects[project].name)
+  var lines = ""
+  for _, group in names.group_by(name => without_accents(name_key(name))) {
+    if group.size > 1 { lines.add("Same project? {group.join(" / ")}\n") }
+  }
+
+  lines
+}
+
+fn without_accents(name: Str) -> Text {
+  apart = unicode.nfd(name)
+  unicode.split_where(apart, character => unicode.category(character) is :nonspacing_mark).join("")
 }
 
 fn describe(award: Award) -> Str {

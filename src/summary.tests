@@ -27,8 +27,43 @@ test "the summary shows a project that one of several places spells differently"
   }))
 
   expect render(city, city.election(Slate(city.listed_costs()), :local).count()).starts_with("""
+    Same project? Praca / Praça
     Project  Places  Votes     Cost  Result
     Praca    1 of 4      0  R$ 1,00  no votes
     Praça    3 of 4      0  R$ 1,00  no votes
     """)
+}
+
+fn warnings_of(city: City, slate: Slate) -> Text {
+  render(city, city.election(slate, :local).count()).cut_text("Project ").0
+}
+
+test "each group of names that differ only in accents gets a line, in order of names and not votes" {
+  city = City([
+    sample_place("Sul", "1;Sé;1\n2;PRAÇA  Um;1\n3;Área;1\n4;Ponte;1", "a;1,2"),
+    sample_place("Centro", "1;Sê;1\n2;Praca um;1\n3;se;1\n4;PONTE;1", "a;1"),
+  ])
+  expect warnings_of(city, Slate(city.listed_costs())) == """
+    Centro has no num_votes. Ballots read: 1
+    Sul has no num_votes. Ballots read: 1
+    Same project? Praca um / PRAÇA  Um
+    Same project? se / Sé / Sê
+
+    """
+}
+
+test "a project that was merged or withdrawn isn't in a warning" {
+  projects = "1;Praca;1\n2;Praça;1\n3;Se;1\n4;Sé;1\n5;Sê;1"
+  city = City([sample_place("Sul", projects, settings: "budget;100\nnum_votes;0")])
+  var slate = Slate(city.listed_costs())
+  slate.merge(0, into: 1, cost: 1)
+  slate.withdraw(3)
+  expect warnings_of(city, slate) == "Same project? Se / Sê\n"
+}
+
+test "names that differ in more than accents get no warning" {
+  other = each("Olho d’Agua", "Olho dAgua", "Olhod'Agua", "Olho d'Aguas")
+  projects = "1;Olho d'Água;1\n2;{other};1"
+  city = City([sample_place("Sul", projects, settings: "budget;100\nnum_votes;0")])
+  expect warnings_of(city, Slate(city.listed_costs())) == ""
 }
