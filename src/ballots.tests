@@ -1,7 +1,9 @@
+import ./money { Amount }
+
 const costs: List<Amount> = [10, 20, 30, 40]
 
 fn ballot(id: Str, choices: [Size], roll: Size = 0) -> Ballot {
-  :marked(Voter { roll, id }, choices)
+  :marked(Voter { roll, id }, choices, choices.sum(choice => costs[choice].units))
 }
 
 // Project 0 is merged into 1 at a much higher cost, and 3 is withdrawn.
@@ -9,7 +11,7 @@ fn verdicts(limits: Limits, ballots: [Ballot]) -> List<Verdict> {
   var slate = Slate(costs)
   slate.merge(0, into: 1, cost: 500)
   slate.withdraw(3)
-  judge_all(ballots, Paper { limits, costs }, slate)
+  judge_all(ballots, limits, slate)
 }
 
 test "a merge can't put a ballot outside the limits" {

@@ -1,6 +1,6 @@
 // Puts the polling places together, with one list of projects for them all.
 import text_search
-import ./ballots { Ballot, Paper, Voter }
+import ./ballots { Ballot, Voter }
 import ./election { Election }
 import ./limits { Limits }
 import ./meta { Meta }
@@ -37,6 +37,8 @@ pub type City {
   positions_by_name: Map<Text, Size>,
   // For each place, the citywide position of each project that it lists.
   positions_by_place: List<List<Size>>,
+  // For each place, the cost that it lists for each of them.
+  costs_by_place: List<List<Amount>>,
   // What each place sent, for claims to compare the rest with.
   pub readonly sent: ProofOnly<List<Place>>,
 }
@@ -48,6 +50,9 @@ pub type City {
   claim are_projects_of(@projects, @sent) and is_index_of(@positions_by_name, @projects)
   claim @positions_by_place.size == @sent.size and every at, place in @sent {
     leads_to_own(@positions_by_place[at], place.listings, @projects)
+  }
+  claim @costs_by_place.size == @sent.size and every at, place in @sent {
+    @costs_by_place[at] == place.listings.map(listing => listing.cost)
   }
 
 // Names are in order of their letters, and accents only break ties.
@@ -106,6 +111,8 @@ pub fn City.new(take places: List<Place>) -> City {
     positions_by_name.get(name_key(listing.name)) else panic("every listing became a project")
   }))
 
+  costs_by_place = places.map(place => place.listings.map(listing => listing.cost))
+
   spec sent = places
   entries = gather_slips(places)
   City {
@@ -116,6 +123,7 @@ pub fn City.new(take places: List<Place>) -> City {
     entries,
     positions_by_name,
     positions_by_place,
+    costs_by_place,
     sent: proof_only(sent),
   }
 }
@@ -283,14 +291,20 @@ pub fn City.find_project(self, name: Str) -> Size? {
 
 pub fn City.listed_costs(self) -> List<Amount> { @projects.map(project => project.cost) }
 
-// Whether the ballot has the entry's voter, and its choices in citywide positions, or its damage.
+spec fn cents_of(choices: [Size], listings: [Listing]) -> Int {
+  choices.sum(choice => if choice < listings.size { listings[choice].cost.units } else { 0 })
+}
+
+// Whether the ballot has the entry's voter, its choices in citywide positions and their cost at its
+// own place, or else its damage.
 pub spec fn City.is_same_ballot(self, ballot: Ballot, entry: Entry, voter_ids: VoterIds) -> Bool {
   match entry.slip.marks {
     :spoiled(damage) => ballot is :spoiled(kept) and kept == damage
-    :choices(local) => ballot is :marked(voter, citywide)
+    :choices(local) => ballot is :marked(voter, citywide, cents)
       and voter.id == entry.slip.voter_id
       and voter.roll == (if voter_ids is :local { entry.place } else { 0 })
       and entry.place < @sent.size
+      and cents == cents_of(local, @sent[entry.place].listings)
       and citywide.size == local.size
       and every at, project in citywide {
         listings = @sent[entry.place].listings
@@ -305,12 +319,11 @@ pub spec fn City.is_same_ballot(self, ballot: Ballot, entry: Entry, voter_ids: V
 pub fn City.election(self, take slate: Slate, voter_ids: VoterIds) -> Election {
   claim result.ballots.size == @entries.size and result.budget == @budget
   claim every at, ballot in result.ballots { @is_same_ballot(ballot, @entries[at], voter_ids) }
-  claim result.paper.limits == @limits and result.slate == old slate
-  claim result.paper.costs == @projects.map(project => project.cost)
+  claim result.limits == @limits and result.slate == old slate
 
   Election {
     budget: @budget,
-    paper: Paper { limits: @limits, costs: @listed_costs() },
+    limits: @limits,
     slate,
     ballots: @entries.map(entry => @ballot(entry, voter_ids)),
   }
@@ -328,7 +341,12 @@ fn City.ballot(self, entry: Entry, voter_ids: VoterIds) -> Ballot {
       }
 
       positions = @positions_by_place[entry.place]
-      :marked(Voter { roll, id: entry.slip.voter_id }, listings.map(listing => positions[listing]))
+      costs = @costs_by_place[entry.place]
+      :marked(
+        Voter { roll, id: entry.slip.voter_id },
+        listings.map(listing => positions[listing]),
+        listings.sum(listing => i128(costs[listing].units)),
+      )
     }
   }
 }

@@ -12,8 +12,8 @@ test "projects are matched by name, whatever their numbers and the order of the 
   expect city.projects[0].sources
     == [Source { place_name: "Centro", number: "2" }, Source { place_name: "Sul", number: "1" }]
   expect city.election(Slate(city.listed_costs()), :local).ballots == [
-    :marked(Voter { roll: 0, id: "ana" }, [2]),
-    :marked(Voter { roll: 1, id: "ana" }, [0, 1]),
+    :marked(Voter { roll: 0, id: "ana" }, [2], cents: 2000),
+    :marked(Voter { roll: 1, id: "ana" }, [0, 1], cents: 4000),
     :spoiled(:unknown_project("3")),
   ]
 }
@@ -97,4 +97,13 @@ test "an id that looks exactly like an earlier one doesn't get a second vote" {
   city = City([sample_place("Sul", "1;Creche;10", "joão;1\n{again};1")])
   expect city.election(Slate(city.listed_costs()), :local).count().verdicts
     == [:counted([0]), :refused(:already_voted)]
+}
+
+test "huge costs don't overflow" {
+  most = "92233720368547758.07"
+  city = City([
+    sample_place("Sul", "1;A;{most}\n2;B;{most}", "ana;1,2", "budget;1\nmax_sum_cost;{most}"),
+  ])
+  expect city.election(Slate(city.listed_costs()), :local).count().verdicts
+    == [:refused(:outside_limits(:cost_too_high))]
 }

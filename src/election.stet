@@ -1,12 +1,12 @@
 // The whole count, from ballots to funded projects.
-import ./ballots { Ballot, Paper, Verdict, is_entitled, judge_all }
+import ./ballots { Ballot, Verdict, is_entitled, judge_all }
 import ./funding { Award, Candidate }
+import ./limits { Limits }
 import ./money { Amount, Reais }
 import ./slate { Slate }
 
-pub data Election { budget: Amount, paper: Paper, slate: Slate, ballots: List<Ballot> }
-  where paper.costs.size == slate.costs.size
-    and every ballot in ballots { ballot.fits(paper.costs.size) }
+pub data Election { budget: Amount, limits: Limits, slate: Slate, ballots: List<Ballot> }
+  where every ballot in ballots { ballot.fits(slate.costs.size) }
 
 // The verdicts are in the order of the ballots, and the awards are from first place to last.
 pub data Outcome { verdicts: List<Verdict>, awards: List<Award> }
@@ -23,19 +23,19 @@ pub fn Outcome.funded_cost(self) -> Reais {
 // The number of voters whose ballot chose this project or any of its parts.
 pub spec fn Election.supporters(self, project: Size) -> Int {
   range_list(0, @ballots.size).sum(at => {
-    Int(is_entitled(@ballots, at, @paper) and @ballots[at].supports(project, @slate))
+    Int(is_entitled(@ballots, at, @limits) and @ballots[at].supports(project, @slate))
   })
 }
 
 pub fn Election.count(self) -> Outcome {
   claim result.verdicts.size == @ballots.size
   claim every at, verdict in result.verdicts {
-    is_entitled(@ballots, at, @paper) == (verdict is :counted(_) | :refused(:all_withdrawn))
+    is_entitled(@ballots, at, @limits) == (verdict is :counted(_) | :refused(:all_withdrawn))
   }
 
   claim every at, verdict in result.verdicts {
     if verdict is :refused(reason) {
-      reason.is_true_of(@ballots[at], is_entitled(@ballots, at, @paper), @paper, @slate)
+      reason.is_true_of(@ballots[at], is_entitled(@ballots, at, @limits), @limits, @slate)
     }
   }
 
@@ -43,7 +43,7 @@ pub fn Election.count(self) -> Outcome {
   claim every at, verdict in result.verdicts {
     every project: Size {
       verdict.votes_for(project)
-        == Int(is_entitled(@ballots, at, @paper) and @ballots[at].supports(project, @slate))
+        == Int(is_entitled(@ballots, at, @limits) and @ballots[at].supports(project, @slate))
     }
   }
 
@@ -61,7 +61,7 @@ pub fn Election.count(self) -> Outcome {
       and award.candidate.votes == @supporters(award.candidate.project)
   }
 
-  verdicts = judge_all(@ballots, @paper, @slate)
+  verdicts = judge_all(@ballots, @limits, @slate)
   votes = tally(verdicts, @slate.costs.size)
   awards = funding.fund(candidates(@slate, votes), @budget)
   Outcome { verdicts, awards }

@@ -1,5 +1,3 @@
-import ./limits { Limits }
-
 test "a merged project overtakes a rival, and a withdrawn favorite gets nothing" {
   costs: List<Amount> = [30, 30, 50, 10]
   var slate = Slate(costs), cast = List<Ballot>()
@@ -8,11 +6,12 @@ test "a merged project overtakes a rival, and a withdrawn favorite gets nothing"
 
   marks: List<List<Size>> = [[0, 1], [0, 3], [1, 3], [2, 3], [2, 3], [0, 1, 2]]
   for at, choices in marks {
-    cast.push(:marked(ballots.Voter { roll: 0, id: "{at}" }, choices))
+    cents = choices.sum(choice => costs[choice].units)
+    cast.push(:marked(ballots.Voter { roll: 0, id: "{at}" }, choices, cents))
   }
 
-  paper = Paper { limits: Limits { max_length: 2 }, costs }
-  outcome = Election { budget: 100, paper, slate, ballots: cast }.count()
+  limits = Limits { max_length: 2 }
+  outcome = Election { budget: 100, limits, slate, ballots: cast }.count()
   expect outcome.awards == [
     Award { candidate: Candidate { project: 1, votes: 3, cost: 55 }, is_funded: true },
     Award { candidate: Candidate { project: 2, votes: 2, cost: 50 }, is_funded: false },

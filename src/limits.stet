@@ -17,12 +17,7 @@ pub table Breach    | message: Str {
   cost_too_high     | "its projects cost more than max_sum_cost"
 }
 
-spec fn cents_of(choices: [Size], costs: [Amount]) -> Int {
-  choices.sum(choice => if choice < costs.size { costs[choice].units } else { 0 })
-}
-
-pub spec fn Limits.allows(self, choices: [Size], costs: [Amount]) -> Bool {
-  cents = cents_of(choices, costs)
+pub spec fn Limits.allows(self, choices: [Size], cents: Int) -> Bool {
   choices.all_distinct(choice => choice)
     and choices.size >= @min_length
     and (if @max_length is some(most) { choices.size <= most } else { true })
@@ -30,27 +25,24 @@ pub spec fn Limits.allows(self, choices: [Size], costs: [Amount]) -> Bool {
     and (if @max_sum_cost is some(most) { cents <= most.units } else { true })
 }
 
-pub spec fn Breach.is_true_of(self, choices: [Size], costs: [Amount], limits: Limits) -> Bool {
+pub spec fn Breach.is_true_of(self, choices: [Size], cents: Int, limits: Limits) -> Bool {
   match self {
     :repeated_project => not choices.all_distinct(choice => choice)
     :too_few_projects => choices.size < limits.min_length
     :too_many_projects => limits.max_length is some(most) and choices.size > most
-    :cost_too_low => cents_of(choices, costs) < limits.min_sum_cost.units
-    :cost_too_high => limits.max_sum_cost is some(most) and cents_of(choices, costs) > most.units
+    :cost_too_low => cents < limits.min_sum_cost.units
+    :cost_too_high => limits.max_sum_cost is some(most) and cents > most.units
   }
 }
 
-// Returns the first limit that these choices break. Each choice is a position in `costs`.
-pub fn Limits.breach(self, choices: [Size], costs: [Amount]) -> Breach? {
-  require every choice in choices { choice < costs.size }
-  claim (result is none) == @allows(choices, costs)
-  claim if result is some(broken) { broken.is_true_of(choices, costs, self) }
+// Returns the first limit that these choices break. `cents` is what they cost together.
+pub fn Limits.breach(self, choices: [Size], cents: i128) -> Breach? {
+  claim (result is none) == @allows(choices, cents)
+  claim if result is some(broken) { broken.is_true_of(choices, cents, self) }
 
   if Set.of(choices).size != choices.size { return :repeated_project }
   if choices.size < @min_length { return :too_few_projects }
   if @max_length is some(most) and choices.size > most { return :too_many_projects }
-
-  cents = choices.sum(choice => i128(costs[choice].units))
   if cents < @min_sum_cost.units { return :cost_too_low }
   if @max_sum_cost is some(most) and cents > most.units { return :cost_too_high }
   none
