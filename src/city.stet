@@ -129,7 +129,7 @@ pub fn City.new(take places: List<Place>) -> City {
 }
 
 // Once they're sorted, two files from one place are side by side, so comparing neighbors is enough.
-fn sort_and_check(edit places: List<Place>) {
+pub fn sort_and_check(edit places: List<Place>) {
   claim is_permutation(places, old places) and are_in_order(places)
   claim succeeds == all_agree(places)
 
@@ -145,7 +145,7 @@ fn sort_and_check(edit places: List<Place>) {
 }
 
 // Sorts Área before Zona. Accents only decide between names that are otherwise the same.
-fn alphabetical(name: Str) -> (Text, Text) {
+pub fn alphabetical(name: Str) -> (Text, Text) {
   claim result == rank_of(name)
 
   key = name_key(name)

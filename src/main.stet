@@ -1,4 +1,5 @@
 // ballot-merge FILE... [--changes LIST] [--out FILE] [--citywide-ids]
+// ballot-merge FILE... --listings
 //
 // Only this module touches files. The others take bytes and values.
 import cli
@@ -7,8 +8,9 @@ import system
 import ./changes
 import ./city { City, Conflict, VoterIds }
 import ./funding
+import ./listings
 import ./merged_file
-import ./place { Place }
+import ./place { Names, Place }
 import ./sheet { Mistake }
 import ./slate { Slate }
 import ./summary
@@ -19,7 +21,10 @@ data Options {
   changes: cli.File?,  // the delegates' list of merged and withdrawn projects
   out: cli.File?,      // save the merged file here, instead of printing it
   citywide_ids: Bool,  // the same voter_id at two polling places is the same voter
+  listings: Bool,      // print a catalog to start from, instead of counting
 }
+  where not listings or (changes is none and out is none and not citywide_ids),
+    "--listings can't be used with any other option"
 
 type Files = List<cli.File> where it.size > 0, "name at least one polling place's file"
 
@@ -88,9 +93,11 @@ fn run(options: Options) {
     }
   }
 
+  if options.listings { return print_listings(options.files) }
   if options.out is some(out) { check_out(out, options) }
 
-  city = City(options.files.map(file => read_place(file, options.out))) catch Conflict(conflict) {
+  places = options.files.map(file => read_place(file, options.out, :distinct))
+  city = City(places) catch Conflict(conflict) {
     fail Failure { trouble: :bad_input, message: conflict.message }
   }
 
@@ -110,9 +117,20 @@ fn run(options: Options) {
   io.print_error(summary.render(city, outcome))
 }
 
-fn read_place(file: cli.File, out: cli.File?) -> Place {
+fn print_listings(files: Files) {
+  places = files.map(file => read_place(file, none, :may_repeat))
+  rows = listings.render(places) catch Conflict(conflict) {
+    fail Failure { trouble: :bad_input, message: conflict.message }
+  }
+
+  io.write_stdout(rows) catch e {
+    fail Failure { trouble: :cannot_write, message: "can't write the listings: {e.unquoted()}" }
+  }
+}
+
+fn read_place(file: cli.File, out: cli.File?, names: Names) -> Place {
   contents = read_input(file, out)
-  place.parse(contents) catch mistake { fail mistake_in(file, mistake) }
+  place.parse(contents, names) catch mistake { fail mistake_in(file, mistake) }
 }
 
 fn read_input(file: cli.File, out: cli.File?) -> List<u8> {

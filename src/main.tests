@@ -444,3 +444,57 @@ test "two spellings stay two projects, with a warning" with scenarios {
       """
   })
 }
+
+// These differ on a spelling and a cost, and each has a Creche of its own.
+fn write_two_places() {
+  settings = "budget;170\nmax_sum_cost;100"
+  write_file(
+    "centro.pb",
+    place_file("Centro", "1;Creche;100\n2;Praça;40\n3;Ponte;60", "1;2,3\n2;1\n3;2", settings),
+  )
+  write_file(
+    "sul.pb",
+    place_file("Sul", "1;Praca;40\n2;Creche;70\n3;PONTE;65", "1;1,3\n2;2\n3;2\n4;1\n5;3", settings),
+  )
+}
+
+test "--listings prints a catalog to start from, though the costs disagree" with scenarios {
+  stdout = """
+    polling_place;project_id;name;cost;name_as_sent;cost_as_sent
+    Centro;1;;;Creche;100.00
+    Sul;2;;;Creche;70.00
+    Centro;3;;;Ponte;60.00
+    Sul;3;;;PONTE;65.00
+    Sul;1;;;Praca;40.00
+    Centro;2;;;Praça;40.00
+
+    """
+  with_tool(() => {
+    write_two_places()
+    expect run_command("sul.pb centro.pb --listings") == CommandResult { stdout }
+  })
+}
+
+test "a name that's listed twice stops a count but not --listings, unlike other mistakes"
+    with scenarios {
+  with_tool(() => {
+    write_file("twice", place_file("Sul", "1;Creche;1\n2;CRECHE;2"))
+    expect run_command("twice") == failed(1, "twice, line 8: two projects are named \"CRECHE\"")
+    expect run_command("twice --listings").exit_code == 0
+    expect run_command("twice twice --listings")
+      == failed(1, "two files are from the polling place Sul")
+
+    write_file("twice", place_file("Sul", "1;Creche;1\n1;Ponte;2"))
+    expect run_command("twice --listings")
+      == failed(1, "twice, line 8: two projects have the number 1")
+  })
+}
+
+test "--listings takes none of a count's options" with scenarios {
+  with_tool(() => {
+    option = each("--changes list", "--out out", "--citywide-ids")
+    expect run_command("centro --listings {option}")
+      == failed(2, "--listings can't be used with any other option (see --help)")
+    expect read_file("out") == earlier
+  })
+}

@@ -70,7 +70,7 @@ fn is_formula_sign(character: Char) -> Bool {
 
 // A spreadsheet mustn't run a ballot's text as a formula. The writer that prevents that also quotes
 // all of a row that has a comma, as most ballots do, so it only gets the rows that may need it.
-fn add_row(edit file: Text, row: [Text]) {
+pub fn add_row(edit file: Text, row: [Text]) {
   if row.any(cell => cell.chars.any(is_formula_sign)) {
     var writer = csv.Writer.for_people(';', line_ending: :lf)
     writer.write_row(row)

@@ -22,6 +22,9 @@ pub data Slip {
 // The choices are positions in the place's listings.
 pub type Marks = choices(List<Size>) | spoiled(Damage)
 
+// Whether listing one name twice is a mistake in the file. A catalog may tell the two apart.
+pub type Names = distinct | may_repeat
+
 const headings: [Str] = ["META", "PROJECTS", "VOTES"]
 const project_columns: [Str] = ["project_id", "name", "cost"]
 const vote_columns: [Str] = ["voter_id", "vote"]
@@ -29,13 +32,13 @@ const vote_columns: [Str] = ["voter_id", "vote"]
 // A place's own results, which the citywide ones replace.
 const result_columns: [Str] = ["votes", "score", "selected"]
 
-pub fn parse(file: [u8]) -> Place {
-  // Each row below the header of PROJECTS is one listing, with a number and a name of its own.
+pub fn parse(file: [u8], names: Names = :distinct) -> Place {
+  // Each row below the header of PROJECTS is one listing, with a number of its own.
   claim if succeeds {
     sheet.lines(file) returns all
       and sheet.sections(all, headings) returns parts
       and sheet.is_section(parts[1], "PROJECTS", all, headings)
-      and are_read_from(result.listings, parts[1])
+      and are_read_from(result.listings, parts[1], names)
   }
 
   // Each row below the header of VOTES is one slip.
@@ -60,7 +63,7 @@ pub fn parse(file: [u8]) -> Place {
   lines = sheet.lines(file)
   sections = sheet.sections(lines, headings)
   settings = meta.parse(sections[0])
-  listings = parse_listings(sections[1])
+  listings = parse_listings(sections[1], names)
   slips = parse_slips(Table(sections[2], vote_columns), listings)
 
   check_count("num_projects", settings.project_count, listings.size)
@@ -82,35 +85,37 @@ spec fn Listing.is_read_from(self, line: Line, rows: Table) -> Bool {
     and money.parse(row.cell("cost")) == @cost
 }
 
-spec fn are_read_from(listings: [Listing], section: [Line]) -> Bool {
+spec fn are_read_from(listings: [Listing], section: [Line], names: Names) -> Bool {
   Table(section, project_columns) returns rows
     and listings.size == section.size - 1
     and (every at, listing in listings { listing.is_read_from(section[at + 1], rows) })
     and listings.all_distinct(listing => listing.number)
-    and listings.all_distinct(listing => name_key(listing.name))
+    and (names is :may_repeat or listings.all_distinct(listing => name_key(listing.name)))
 }
 
-fn parse_listings(section: [Line]) -> List<Listing> {
-  claim if succeeds { are_read_from(result, section) }
+fn parse_listings(section: [Line], names: Names) -> List<Listing> {
+  claim if succeeds { are_read_from(result, section, names) }
 
   rows = Table(section, project_columns)
-  var listings = List<Listing>(), numbers = Set<Text>(), names = Set<Text>()
+  var listings = List<Listing>(), numbers = Set<Text>(), keys = Set<Text>()
   for done, line in rows.lines {
     invariant listings.size == done
     invariant every at, listing in listings { listing.is_read_from(section[at + 1], rows) }
     invariant every listing in listings {
-      numbers.has(listing.number) and names.has(name_key(listing.name))
+      numbers.has(listing.number) and keys.has(name_key(listing.name))
     }
 
     invariant listings.all_distinct(listing => listing.number)
-    invariant listings.all_distinct(listing => name_key(listing.name))
+    invariant names is :may_repeat or listings.all_distinct(listing => name_key(listing.name))
 
     row = rows.row(line)
     (number, name) = (row.cell("project_id"), row.cell("name"))
     if number == "" or name == "" { fail line.mistake("a project needs a project_id and a name") }
     if number.has(',') { fail line.mistake("a project_id can't have a comma") }
     if not numbers.add(number) { fail line.mistake("two projects have the number {number}") }
-    if not names.add(name_key(name)) { fail line.mistake("two projects are named \"{name}\"") }
+    if not keys.add(name_key(name)) and names is :distinct {
+      fail line.mistake("two projects are named \"{name}\"")
+    }
 
     cost = sheet.amount(row.cell("cost"), line.number)
     details = row.details(except: project_columns + result_columns)

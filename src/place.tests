@@ -72,7 +72,7 @@ test "every word of a name counts, and so do the breaks between them" {
 
 test "a place's own results aren't carried over" {
   section = sheet.lines("project_id;name;cost;votes;score;selected;area\n1;A;1;9;9;1;Sul")
-  expect parse_listings(section)[0].details == [Detail { name: "area", value: "Sul" }]
+  expect parse_listings(section, :distinct)[0].details == [Detail { name: "area", value: "Sul" }]
 }
 
 test "any kind of space between words is just a space" {
@@ -128,10 +128,10 @@ test "half of a vote or of a cost can't vanish under a column with no name" {
   file = samples.place_file("Sul", "1;Creche;100\n2;Ponte;5", "1;1;2")
   expect parse(file.replace("voter_id;vote", "voter_id;vote;;sex")).slips[0].marks
     == :spoiled(:unreadable("it has a cell under a column with no name"))
-  expect parse_listings(sheet.lines("project_id;cost;;name\n1;100;50;Creche")) fails Mistake {
-    line: some(2),
-    ..,
-  }
+  expect parse_listings(
+    sheet.lines("project_id;cost;;name\n1;100;50;Creche"),
+    :distinct,
+  ) fails Mistake { line: some(2), .. }
 }
 
 test "a DOS end-of-file mark is neither a voter nor part of a vote" {

@@ -1,5 +1,5 @@
 // Builds input files for the other tests.
-import ./place { Place }
+import ./place { Names, Place }
 
 pub fn place_file(name: Str, projects: Str, votes: Str = "", settings: Str = "budget;100") -> Text {
   """
@@ -21,6 +21,7 @@ pub fn sample_place(
   projects: Str,
   votes: Str = "",
   settings: Str = "budget;100",
+  names: Names = :distinct,
 ) -> Place {
-  place.parse(place_file(name, projects, votes, settings))
+  place.parse(place_file(name, projects, votes, settings), names)
 }

@@ -60,3 +60,4 @@ done
 # It fails if it can't write its output.
 expect_exit 3 "$PROGRAM" sul.pb --out missing/merged.csv
 [ ! -c /dev/full ] || expect_exit 3 sh -c '"$PROGRAM" sul.pb > /dev/full'
+[ ! -c /dev/full ] || expect_exit 3 sh -c '"$PROGRAM" sul.pb --listings > /dev/full'
