@@ -1,6 +1,7 @@
 // Puts the polling places together, with one list of projects for them all.
 import text_search
 import ./ballots { Ballot, Voter }
+import ./catalog { Catalog }
 import ./election { Election }
 import ./limits { Limits }
 import ./meta { Meta }
@@ -9,7 +10,7 @@ import ./place { Listing, Place, Slip, name_key }
 import ./sheet { Detail }
 import ./slate { Slate }
 
-// Two files disagree, and only a person can say which is right.
+// The files disagree, and only a person can say which is right.
 pub data Conflict { message: Text }
 
 pub data Project {
@@ -39,17 +40,18 @@ pub type City {
   positions_by_place: List<List<Size>>,
   // For each place, the cost that it lists for each of them.
   costs_by_place: List<List<Amount>>,
-  // What each place sent, for claims to compare the rest with.
+  // What each place sent and what the catalog said, for claims to compare the rest with.
   pub readonly sent: ProofOnly<List<Place>>,
+  pub readonly catalog: ProofOnly<Catalog>,
 }
   claim @places == @sent.map(place => place.meta)
   claim every place in @places { place.budget == @budget and place.limits == @limits }
-  claim are_in_order(@sent) and all_agree(@sent)
+  claim are_in_order(@sent) and all_agree(@sent) and names_differ(@sent, @catalog)
   // Each ballot is kept just as it was sent, under its own place.
   claim @entries == entries_of(@sent)
-  claim are_projects_of(@projects, @sent) and is_index_of(@positions_by_name, @projects)
+  claim are_projects_of(@projects, @sent, @catalog) and is_index_of(@positions_by_name, @projects)
   claim @positions_by_place.size == @sent.size and every at, place in @sent {
-    leads_to_own(@positions_by_place[at], place.listings, @projects)
+    leads_to_own(@positions_by_place[at], place, @projects, @catalog)
   }
   claim @costs_by_place.size == @sent.size and every at, place in @sent {
     @costs_by_place[at] == place.listings.map(listing => listing.cost)
@@ -79,10 +81,25 @@ spec fn all_agree(places: [Place]) -> Bool {
   }
 }
 
-// Whether each listing's position is that of the project with its name and cost.
-spec fn leads_to_own(positions: [Size], listings: [Listing], projects: [Project]) -> Bool {
-  positions.size == listings.size and every at, position in positions {
-    position < projects.size and projects[position].matches(listings[at])
+// The key of the name that a place's listing is counted under.
+spec fn key_of(listing: Listing, place: Place, catalog: Catalog) -> Text {
+  name_key(catalog.name_of(place.meta.place_name, listing))
+}
+
+// The cost that a place's listing is counted at.
+spec fn cost_of(listing: Listing, place: Place, catalog: Catalog) -> Amount {
+  catalog.settled_cost(key_of(listing, place, catalog)) else listing.cost
+}
+
+// Whether each listing's position is that of the project with its resulting name and cost.
+spec fn leads_to_own(
+  positions: [Size],
+  place: Place,
+  projects: [Project],
+  catalog: Catalog,
+) -> Bool {
+  positions.size == place.listings.size and every at, position in positions {
+    position < projects.size and projects[position].matches(place.listings[at], place, catalog)
   }
 }
 
@@ -92,23 +109,31 @@ spec fn entries_of(places: [Place]) -> List<Entry> {
   entries_of(places[..at]) + last.slips.map(slip => Entry { place: at, slip })
 }
 
-pub fn City.new(take places: List<Place>) -> City {
+pub fn City.new(take places: List<Place>, given: Catalog? = none) -> City {
   require places.size > 0
   claim if succeeds {
     result.entries.size == (old places).sum(place => place.slips.size)
   }
 
   claim if succeeds { is_permutation(result.sent, old places) }
-  claim succeeds == (all_agree(old places) and costs_agree(old places))
+  spec rules = given else Catalog()
+  claim if succeeds { identical(result.catalog, rules) }
+  claim succeeds
+    == (all_agree(old places)
+      and names_differ(old places, rules)
+      and costs_agree(old places, rules))
 
+  catalog = given else Catalog()
   sort_and_check(edit places)
+  check_names(places, catalog)
   (budget, limits) = (places[0].meta.budget, places[0].meta.limits)
   metas = places.map(place => place.meta)
 
-  projects = match_projects(places)
+  projects = match_projects(places, catalog)
   positions_by_name = index_by_name(projects)
   positions_by_place = places.map(place => place.listings.map(listing => {
-    positions_by_name.get(name_key(listing.name)) else panic("every listing became a project")
+    name = catalog.name_of(place.meta.place_name, listing)
+    positions_by_name.get(name_key(name)) else panic("every listing became a project")
   }))
 
   costs_by_place = places.map(place => place.listings.map(listing => listing.cost))
@@ -125,6 +150,7 @@ pub fn City.new(take places: List<Place>) -> City {
     positions_by_place,
     costs_by_place,
     sent: proof_only(sent),
+    catalog: proof_only(catalog),
   }
 }
 
@@ -166,23 +192,51 @@ fn check_agreement(first: Meta, second: Meta) {
   }
 }
 
-pub spec fn Project.matches(self, listing: Listing) -> Bool {
-  name_key(@name) == name_key(listing.name) and @cost == listing.cost
-}
-
-spec fn Project.is_listed_in(self, places: [Place]) -> Bool {
-  any place in places {
-    any listing in place.listings { @name == listing.name and @cost == listing.cost }
+spec fn names_differ(places: [Place], catalog: Catalog) -> Bool {
+  every place in places {
+    place.listings.all_distinct(listing => key_of(listing, place, catalog))
   }
 }
 
-// Whether there's one project for each name that's listed, with its cost, in alphabetical order.
-spec fn are_projects_of(projects: [Project], places: [Place]) -> Bool {
+fn check_names(places: [Place], catalog: Catalog) {
+  claim succeeds == names_differ(places, catalog)
+
+  for place in places {
+    place_name = place.meta.place_name
+    var numbers = Map<Text, Text>()
+    for listing in place.listings {
+      name = catalog.name_of(place_name, listing)
+      key = name_key(name)
+      if numbers.get(key) is some(first) {
+        both = "projects {first} and {listing.number} of {place_name}"
+        fail Conflict { message: "{both} are both named \"{name}\"" }
+      }
+
+      numbers[key] = listing.number
+    }
+  }
+}
+
+pub spec fn Project.matches(self, listing: Listing, place: Place, catalog: Catalog) -> Bool {
+  name_key(@name) == key_of(listing, place, catalog) and @cost == cost_of(listing, place, catalog)
+}
+
+spec fn Project.is_listed_in(self, places: [Place], catalog: Catalog) -> Bool {
+  any place in places {
+    any listing in place.listings {
+      @name == catalog.name_of(place.meta.place_name, listing)
+        and @cost == cost_of(listing, place, catalog)
+    }
+  }
+}
+
+// Whether there's one project for each resulting name, with its cost, in alphabetical order.
+spec fn are_projects_of(projects: [Project], places: [Place], catalog: Catalog) -> Bool {
   projects.all_distinct(project => name_key(project.name))
-    and (every project in projects { project.is_listed_in(places) })
+    and (every project in projects { project.is_listed_in(places, catalog) })
     and (every place in places {
       every listing in place.listings {
-        any project in projects { project.matches(listing) }
+        any project in projects { project.matches(listing, place, catalog) }
       }
     })
     and every later in 0..projects.size {
@@ -192,56 +246,65 @@ spec fn are_projects_of(projects: [Project], places: [Place]) -> Bool {
     }
 }
 
-spec fn costs_agree(places: [Place]) -> Bool {
+spec fn costs_agree(places: [Place], catalog: Catalog) -> Bool {
   every here in places {
     every there in places {
       every first in here.listings {
         every second in there.listings {
-          if name_key(first.name) == name_key(second.name) { first.cost == second.cost }
+          if key_of(first, here, catalog) == key_of(second, there, catalog) {
+            cost_of(first, here, catalog) == cost_of(second, there, catalog)
+          }
         }
       }
     }
   }
 }
 
-spec fn has_match(by_name: Map<Text, Project>, listing: Listing) -> Bool {
-  by_name.get(name_key(listing.name)) is some(project) and project.matches(listing)
+spec fn has_match(
+  by_name: Map<Text, Project>,
+  listing: Listing,
+  place: Place,
+  catalog: Catalog,
+) -> Bool {
+  by_name.get(key_of(listing, place, catalog)) is some(project)
+    and project.matches(listing, place, catalog)
 }
 
-fn match_projects(places: [Place]) -> List<Project> {
-  claim succeeds == costs_agree(places)
-  claim if succeeds { are_projects_of(result, places) }
+fn match_projects(places: [Place], catalog: Catalog) -> List<Project> {
+  claim succeeds == costs_agree(places, catalog)
+  claim if succeeds { are_projects_of(result, places, catalog) }
 
   var by_name = Map<Text, Project>()
   for places_done, place in places {
     invariant every key, project in by_name {
-      key == name_key(project.name) and project.is_listed_in(places)
+      key == name_key(project.name) and project.is_listed_in(places, catalog)
     }
 
     invariant every at in 0..places_done {
-      every listing in places[at].listings { has_match(by_name, listing) }
+      every listing in places[at].listings { has_match(by_name, listing, places[at], catalog) }
     }
 
     place_name = place.meta.place_name
     for listings_done, listing in place.listings {
       invariant every key, project in by_name {
-        key == name_key(project.name) and project.is_listed_in(places)
+        key == name_key(project.name) and project.is_listed_in(places, catalog)
       }
 
       invariant every at in 0..places_done {
-        every done in places[at].listings { has_match(by_name, done) }
+        every done in places[at].listings { has_match(by_name, done, places[at], catalog) }
       }
 
-      invariant every at in 0..listings_done { has_match(by_name, place.listings[at]) }
+      invariant every at in 0..listings_done {
+        has_match(by_name, place.listings[at], place, catalog)
+      }
 
-      edit project = by_name.get_or_insert(name_key(listing.name), Project {
-        name: listing.name,
-        cost: listing.cost,
-      })
-
-      if project.cost != listing.cost {
+      name = catalog.name_of(place_name, listing)
+      key = name_key(name)
+      cost = catalog.settled_cost(key) else listing.cost
+      edit project = by_name.get_or_insert(key, Project { name, cost })
+      if project.cost != cost {
         first = "{money.show(project.cost)} in {project.sources[0].place_name}"
-        second = "{money.show(listing.cost)} in {place_name}"
+        second = "{money.show(cost)} in {place_name}"
         fail Conflict { message: "\"{project.name}\" costs {first}, but {second}" }
       }
 
@@ -307,10 +370,10 @@ pub spec fn City.is_same_ballot(self, ballot: Ballot, entry: Entry, voter_ids: V
       and cents == cents_of(local, @sent[entry.place].listings)
       and citywide.size == local.size
       and every at, project in citywide {
-        listings = @sent[entry.place].listings
+        place = @sent[entry.place]
         project < @projects.size
-          and local[at] < listings.size
-          and @projects[project].matches(listings[local[at]])
+          and local[at] < place.listings.size
+          and @projects[project].matches(place.listings[local[at]], place, @catalog)
       }
   }
 }
@@ -320,6 +383,16 @@ pub fn City.election(self, take slate: Slate, voter_ids: VoterIds) -> Election {
   claim result.ballots.size == @entries.size and result.budget == @budget
   claim every at, ballot in result.ballots { @is_same_ballot(ballot, @entries[at], voter_ids) }
   claim result.limits == @limits and result.slate == old slate
+
+  // Whatever the catalog says, a ballot is within the limits just if it was in its own place's
+  // file.
+  claim every at, ballot in result.ballots {
+    entry = @entries[at]
+    if entry.slip.marks is :choices(local) and ballot is :marked(_, choices, cents) {
+      @limits.allows(choices, cents)
+        == @limits.allows(local, cents_of(local, @sent[entry.place].listings))
+    }
+  }
 
   Election {
     budget: @budget,

@@ -1,4 +1,4 @@
-import ./samples { sample_place }
+import ./samples { city_with_catalog, sample_place }
 
 fn centro() -> Place { sample_place("Centro", "1;Praça;20\n2;Creche;10", "ana;1") }
 
@@ -106,4 +106,52 @@ test "huge costs don't overflow" {
   ])
   expect city.election(Slate(city.listed_costs()), :local).count().verdicts
     == [:refused(:outside_limits(:cost_too_high))]
+}
+
+fn names_and_costs(city: City) -> List<Text> {
+  city.projects.map(project => "{project.name} {project.cost}")
+}
+
+test "a catalog joins two spellings and parts two namesakes" {
+  norte = sample_place("Norte", "1;Praca;20\n2;Creche;15")
+  city = city_with_catalog([norte, centro()], "Centro;1;PRACA\nNorte;2;Berçário")
+  expect names_and_costs(city) == ["Berçário 15.00", "Creche 10.00", "PRACA 20.00"]
+  expect city.find_project("praca") == 2 and city.find_project("Praça") is none
+}
+
+test "a cost is settled for the whole project, and any other must still agree" {
+  places = [centro(), sample_place("Norte", "1;Praca;21\n2;Creche;15")]
+  settled = "{each("Centro", "Norte")};2;;12"
+  expect names_and_costs(city_with_catalog(places, settled))
+    == ["Creche 12.00", "Praca 21.00", "Praça 20.00"]
+  expect city_with_catalog(places, "{settled}\nNorte;1;Praça") fails Conflict {
+    message: "\"Praça\" costs R$ 20,00 in Centro, but R$ 21,00 in Norte",
+  }
+}
+
+test "it's the resulting names that must differ at a place" {
+  twice = [sample_place("Sul", "1;Creche;10\n2;CRECHE;10\n3;Ponte;5", names: :may_repeat)]
+  expect city_with_catalog(twice, "Sul;2;Ponte\nSul;3;Quadra").projects.size == 3
+  expect city_with_catalog(twice, "") fails Conflict {
+    message: "projects 1 and 2 of Sul are both named \"CRECHE\"",
+  }
+
+  expect city_with_catalog(twice, "Sul;2;ponte{each("", ";5")}") fails Conflict {
+    message: "projects 2 and 3 of Sul are both named \"Ponte\"",
+  }
+}
+
+test "a ballot is checked at its own place's costs, whatever cost is settled" {
+  settings = "budget;100\nmin_sum_cost;10\nmax_sum_cost;20"
+  places = [
+    sample_place("A", "1;Ponte;9,99", "ana;1", settings),
+    sample_place("B", "1;Ponte;20", "ana;1", settings),
+    sample_place("C", "1;Ponte;20,01", "ana;1", settings),
+  ]
+  city = city_with_catalog(places, "A;1;;{each(0, 15, 99)}")
+  expect city.election(Slate(city.listed_costs()), :local).count().verdicts == [
+    :refused(:outside_limits(:cost_too_low)),
+    :counted([0]),
+    :refused(:outside_limits(:cost_too_high)),
+  ]
 }

@@ -1,4 +1,6 @@
 // Builds input files for the other tests.
+import ./catalog
+import ./city { City }
 import ./place { Names, Place }
 
 pub fn place_file(name: Str, projects: Str, votes: Str = "", settings: Str = "budget;100") -> Text {
@@ -24,4 +26,8 @@ pub fn sample_place(
   names: Names = :distinct,
 ) -> Place {
   place.parse(place_file(name, projects, votes, settings), names)
+}
+
+pub fn city_with_catalog(places: [Place], rows: Str) -> City {
+  City(places, catalog.parse("polling_place;project_id;name;cost\n{rows}", places))
 }
