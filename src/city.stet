@@ -22,6 +22,9 @@ pub data Project {
 
 pub data Source { place_name: Text, number: Text }
 
+// A listing, as it was sent, whose project has another name or cost.
+pub data Correction { place_name: Text, listing: Listing, project: Size }
+
 // `place` is a position in the city's places.
 pub data Entry { place: Size, slip: Slip }
 
@@ -35,6 +38,8 @@ pub type City {
   pub readonly places: List<Meta>,
   pub readonly projects: List<Project>,
   pub readonly entries: List<Entry>,
+  // This is none if there's no catalog.
+  pub readonly corrections: List<Correction>?,
   positions_by_name: Map<Text, Size>,
   // For each place, the citywide position of each project that it lists.
   positions_by_place: List<List<Size>>,
@@ -55,6 +60,15 @@ pub type City {
   }
   claim @costs_by_place.size == @sent.size and every at, place in @sent {
     @costs_by_place[at] == place.listings.map(listing => listing.cost)
+  }
+  // No listing is counted under another name or cost without a record of it.
+  claim every at, place in @sent {
+    every row, listing in place.listings {
+      project = @positions_by_place[at][row]
+      @projects[project].is_as_sent(listing)
+        or (@corrections is some(all)
+          and all.has(Correction { place_name: place.meta.place_name, listing, project }))
+    }
   }
 
 // Names are in order of their letters, and accents only break ties.
@@ -118,6 +132,7 @@ pub fn City.new(take places: List<Place>, given: Catalog? = none) -> City {
   claim if succeeds { is_permutation(result.sent, old places) }
   spec rules = given else Catalog()
   claim if succeeds { identical(result.catalog, rules) }
+  claim if succeeds { (result.corrections is none) == (given is none) }
   claim succeeds
     == (all_agree(old places)
       and names_differ(old places, rules)
@@ -137,6 +152,7 @@ pub fn City.new(take places: List<Place>, given: Catalog? = none) -> City {
   }))
 
   costs_by_place = places.map(place => place.listings.map(listing => listing.cost))
+  corrections = given.map(_ => find_corrections(places, positions_by_place, projects))
 
   spec sent = places
   entries = gather_slips(places)
@@ -146,6 +162,7 @@ pub fn City.new(take places: List<Place>, given: Catalog? = none) -> City {
     places: metas,
     projects,
     entries,
+    corrections,
     positions_by_name,
     positions_by_place,
     costs_by_place,
@@ -328,6 +345,29 @@ fn index_by_name(projects: [Project]) -> Map<Text, Size> {
   for at, project in projects { positions[name_key(project.name)] = at }
 
   positions
+}
+
+spec fn Project.is_as_sent(self, listing: Listing) -> Bool {
+  name_key(@name) == name_key(listing.name) and @cost == listing.cost
+}
+
+fn find_corrections(
+  places: [Place],
+  positions: [List<Size>],
+  projects: [Project],
+) -> List<Correction> {
+  var corrections = List<Correction>()
+  for at, place in places {
+    for row, listing in place.listings {
+      project = positions[at][row]
+      counted = projects[project]
+      if counted.cost != listing.cost or name_key(counted.name) != name_key(listing.name) {
+        corrections.push(Correction { place_name: place.meta.place_name, listing, project })
+      }
+    }
+  }
+
+  corrections
 }
 
 fn gather_slips(take places: List<Place>) -> List<Entry> {

@@ -1,7 +1,7 @@
 // Writes the whole election and its outcome as one file, and recognizes such a file.
 import csv
 import ./ballots { Refusal, Verdict }
-import ./city { City, Entry }
+import ./city { City, Correction, Entry }
 import ./election { Outcome }
 import ./funding { Award, Candidate }
 import ./meta { Meta }
@@ -14,6 +14,11 @@ data Row { cells: List<Text>, details: List<Detail> = [] }
 const meta_columns: List<Text> = ["key", "value"]
 const project_columns: List<Text> = ["project_id", "name", "cost", "votes", "selected", "listed_as"]
 const change_columns: List<Text> = ["project_id", "name", "cost", "action", "into", "listed_as"]
+
+const catalog_columns: List<Text> = [
+  "polling_place", "project_id", "name_as_sent", "cost_as_sent", "counted_as",
+]
+
 const vote_columns: List<Text> = ["polling_place", "line", "voter_id", "vote"]
 const refusal_columns: List<Text> = ["polling_place", "line", "voter_id", "reason", "as_sent"]
 
@@ -26,6 +31,10 @@ pub fn render(city: City, slate: Slate, outcome: Outcome) -> Text {
   add_section(edit file, "META", meta_columns, settings.map(cells => Row { cells }))
   add_section(edit file, "PROJECTS", project_columns, project_rows(city, outcome.awards))
   add_section(edit file, "CHANGES", change_columns, change_rows(city, slate))
+  if city.corrections is some(corrections) {
+    add_section(edit file, "CATALOG", catalog_columns, catalog_rows(corrections))
+  }
+
   add_section(edit file, "VOTES", vote_columns, counted)
   add_section(edit file, "REFUSED", refusal_columns, refused)
   file
@@ -171,6 +180,20 @@ fn project_row(city: City, project: Size, results: [Text]) -> Row {
   }
 }
 
+fn catalog_rows(corrections: [Correction]) -> List<Row> {
+  claim result.size == corrections.size
+  claim every at, row in result {
+    Correction { place_name, listing, project } = corrections[at]
+    row.cells
+      == [place_name, listing.number, listing.name, "{listing.cost}", signed_decimal(project + 1)]
+  }
+
+  corrections.map(correction => {
+    Correction { place_name, listing, project } = correction
+    Row { cells: [place_name, listing.number, listing.name, "{listing.cost}", project_id(project)] }
+  })
+}
+
 data BallotRows { counted: List<Row> = [], refused: List<Row> = [] }
 
 // Whether the row says where the entry's ballot came from, and gives this verdict on it.
@@ -246,6 +269,7 @@ const layout: List<(Text, List<Text>)> = [
   ("META", meta_columns),
   ("PROJECTS", project_columns),
   ("CHANGES", change_columns),
+  ("CATALOG", catalog_columns),
   ("VOTES", vote_columns),
   ("REFUSED", refusal_columns),
 ]
@@ -264,6 +288,11 @@ pub fn is_merged(file: [u8]) -> Bool {
   var row_counts = List<Size>(), settings = Map<Text, Text>()
   while (reader.next() catch _ { return false }) {
     if reader.row.size == 1 {
+      // A count that had no catalog leaves that section out.
+      if layout.get(row_counts.size)?.0 == "CATALOG" and reader.row[0] != "CATALOG" {
+        row_counts.push(0)
+      }
+
       (heading, columns) = layout.get(row_counts.size) else return false
       has_header = reader.row[0] == heading and (reader.next() catch _ { return false })
       if not has_header or reader.row.first_items(columns.size) != columns { return false }
@@ -276,7 +305,7 @@ pub fn is_merged(file: [u8]) -> Bool {
     }
   }
 
-  [_, projects, _, counted, refused] = row_counts else return false
+  [_, projects, _, _, counted, refused] = row_counts else return false
   settings.keys().first_items(first_keys.size) == first_keys
     and not settings.any((key, _) => key.equals_no_case_ascii("subunit"))
     and settings.get("num_projects") == "{projects}"

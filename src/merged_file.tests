@@ -1,5 +1,5 @@
 import ./place
-import ./samples { sample_place }
+import ./samples { city_with_catalog, sample_place }
 
 // A is merged into B, and C is withdrawn.
 fn rendered(votes: Str) -> Text {
@@ -236,4 +236,52 @@ test "a merged file isn't recognized with a part lost, added or changed" {
     ("\n", "\r\n"),
   )
   expect not is_merged(rendered("ana;9,8\nbia;5").replace(part, edited))
+}
+
+// B is merged into C at another cost, and D is withdrawn.
+fn rendered_with_catalog(rows: Str) -> Text {
+  sul = sample_place("Sul", "9;D;4\n8;b;2\n7;=X;1\n6;C;3", "ana;9,8")
+  city = city_with_catalog([sul, sample_place("Norte", "1;B;2\n2;A;1")], rows)
+  var slate = Slate(city.listed_costs())
+  position = (city.find_project("B"), city.find_project("C"), city.find_project("D"))
+  (some(b), some(c), some(d)) = position else panic("the catalog keeps these names")
+  slate.merge(b, into: c, cost: 50)
+  slate.withdraw(d)
+  render(city, slate, city.election(slate, :local).count())
+}
+
+fn catalog_section(rows: Str) -> List<List<Text>> {
+  all = csv.rows(rendered_with_catalog(rows), ';')
+  start = all.find(["CATALOG"]) else panic("there's a catalog")
+  all[start + 2..all.find(["VOTES"]) else panic("there's always VOTES")]
+}
+
+test "CATALOG has each listing that isn't counted as sent, as it was before the delegates' list" {
+  expect catalog_section("Sul;7;A\nSul;8;;2,50\nSul;9;;5") == [
+    ["Norte", "1", "B", "2.00", "2"],
+    ["Sul", "9", "D", "4.00", "4"],
+    ["Sul", "8", "b", "2.00", "2"],
+    ["Sul", "7", "'=X", "1.00", "1"],
+  ]
+}
+
+test "CATALOG is there but empty if the catalog's names match and its costs are the same" {
+  expect catalog_section(each("", "Sul;8", "Norte;1;b;2\nSul;6;c;3,00")) == []
+}
+
+test "a merged file with CATALOG is recognized, unless it's cut or that section is wrong" {
+  whole = rendered_with_catalog(each("", "Sul;8;;9"))
+  expect is_merged(whole)
+  for end in 0..whole.size { expect not is_merged(whole.bytes[..end]) }
+
+  section = "CATALOG\n{catalog_columns.join(";")}\n"
+  for heading in ["CHANGES\n", "VOTES\n", "REFUSED\n"] {
+    expect not is_merged(whole.replace(heading, section + heading))
+    expect is_merged(rendered("ana;9").replace(heading, section + heading))
+      == (heading == "VOTES\n")
+  }
+
+  expect not is_merged(whole + section)
+  expect not is_merged(whole.replace("counted_as", "into"))
+  expect not is_merged(whole.replace("counted_as\n", "counted_as\nSul;8\n"))
 }
