@@ -1,10 +1,11 @@
-// ballot-merge FILE... [--changes LIST] [--out FILE] [--citywide-ids]
+// ballot-merge FILE... [--catalog FILE] [--changes LIST] [--out FILE] [--citywide-ids]
 // ballot-merge FILE... --listings
 //
 // Only this module touches files. The others take bytes and values.
 import cli
 import io
 import system
+import ./catalog { Catalog }
 import ./changes
 import ./city { City, Conflict, VoterIds }
 import ./funding
@@ -18,18 +19,19 @@ import ./summary
 // Combines the polling places' files, and works out which projects are funded.
 data Options {
   files: Files,        // one from each polling place
+  catalog: cli.File?,  // says which listings are the same project, and what it costs
   changes: cli.File?,  // the delegates' list of merged and withdrawn projects
   out: cli.File?,      // save the merged file here, instead of printing it
   citywide_ids: Bool,  // the same voter_id at two polling places is the same voter
   listings: Bool,      // print a catalog to start from, instead of counting
 }
-  where not listings or (changes is none and out is none and not citywide_ids),
+  where not listings or (catalog is none and changes is none and out is none and not citywide_ids),
     "--listings can't be used with any other option"
 
 type Files = List<cli.File> where it.size > 0, "name at least one polling place's file"
 
 Options is cli.Cli {
-  files as "FILE", changes as "--changes LIST", out as "-o --out FILE"
+  files as "FILE", catalog as "--catalog FILE", changes as "--changes LIST", out as "-o --out FILE"
 }
 
 table Trouble  | exit_code: u8 {
@@ -82,7 +84,10 @@ fn run(options: Options) {
 
   // Nothing is saved after a file has been found unreadable or mistaken.
   claim before io.save_or_print(_, _) {
-    read_input never failed and place.parse never failed and changes.apply never failed
+    read_input never failed
+      and place.parse never failed
+      and catalog.parse never failed
+      and changes.apply never failed
   }
 
   // What's written is within the city's budget, and has only standing projects, at their costs.
@@ -96,8 +101,10 @@ fn run(options: Options) {
   if options.listings { return print_listings(options.files) }
   if options.out is some(out) { check_out(out, options) }
 
-  places = options.files.map(file => read_place(file, options.out, :distinct))
-  city = City(places) catch Conflict(conflict) {
+  names: Names = if options.catalog is none { :distinct } else { :may_repeat }
+  places = options.files.map(file => read_place(file, options.out, names))
+  given = options.catalog.map(file => read_catalog(file, options.out, places))
+  city = City(places, given) catch Conflict(conflict) {
     fail Failure { trouble: :bad_input, message: conflict.message }
   }
 
@@ -133,6 +140,11 @@ fn read_place(file: cli.File, out: cli.File?, names: Names) -> Place {
   place.parse(contents, names) catch mistake { fail mistake_in(file, mistake) }
 }
 
+fn read_catalog(file: cli.File, out: cli.File?, places: [Place]) -> Catalog {
+  contents = read_input(file, out)
+  catalog.parse(contents, places) catch mistake { fail mistake_in(file, mistake) }
+}
+
 fn read_input(file: cli.File, out: cli.File?) -> List<u8> {
   {
     if out is some(target) { check_not_same(file, target) }
@@ -158,6 +170,7 @@ fn check_out(out: cli.File, options: Options) {
 
     // If it's an input, that's the more useful thing to say.
     for file in options.files { check_not_same(file, out) }
+    if options.catalog is some(file) { check_not_same(file, out) }
     if options.changes is some(file) { check_not_same(file, out) }
   } catch io.Error(e) {
     fail Failure { trouble: :cannot_start, message: "{e.unquoted()}" }

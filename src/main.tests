@@ -492,9 +492,209 @@ test "a name that's listed twice stops a count but not --listings, unlike other 
 
 test "--listings takes none of a count's options" with scenarios {
   with_tool(() => {
-    option = each("--changes list", "--out out", "--citywide-ids")
+    option = each("--catalog list", "--changes list", "--out out", "--citywide-ids")
     expect run_command("centro --listings {option}")
       == failed(2, "--listings can't be used with any other option (see --help)")
     expect read_file("out") == earlier
+  })
+}
+
+const catalog_header = "polling_place;project_id;name;cost\n"
+
+const counted_by_catalog = """
+  META
+  key;value
+  polling_places;Centro,Sul
+  vote_type;approval
+  rule;greedy
+  budget;170.00
+  funded_cost;170.00
+  num_projects;4
+  num_votes;7
+  num_refused;1
+  min_length_as_cast;1
+  max_sum_cost_as_cast;100.00
+  PROJECTS
+  project_id;name;cost;votes;selected;listed_as
+  4;Praça;40.00;3;1;Centro:2,Sul:1
+  3;Ponte;60.00;2;1;Centro:3,Sul:3
+  2;Creche do Sul;70.00;2;1;Sul:2
+  1;Creche;100.00;1;0;Centro:1
+  CHANGES
+  project_id;name;cost;action;into;listed_as
+  CATALOG
+  polling_place;project_id;name_as_sent;cost_as_sent;counted_as
+  Sul;1;Praca;40.00;4
+  Sul;2;Creche;70.00;2
+  Sul;3;PONTE;65.00;3
+  VOTES
+  polling_place;line;voter_id;vote
+  Centro;13;1;3,4
+  Centro;14;2;1
+  Centro;15;3;4
+  Sul;14;2;2
+  Sul;15;3;2
+  Sul;16;4;4
+  Sul;17;5;3
+  REFUSED
+  polling_place;line;voter_id;reason;as_sent
+  Sul;13;1;its projects cost more than max_sum_cost;"1;1,3"
+
+  """
+
+test "a catalog that was filled in from --listings is applied and recorded" with scenarios {
+  filled = """
+    polling_place;project_id;name;cost;name_as_sent;cost_as_sent
+    Centro;1;;;Creche;100.00
+    Sul;2;Creche do Sul;;Creche;70.00
+    Centro;3;;;Ponte;60.00
+    Sul;3;;60,00;PONTE;65.00
+    Sul;1;Praça;;Praca;40.00
+    Centro;2;;;Praça;40.00
+
+    """
+  with_tool(() => {
+    write_two_places()
+    write_file("catalog.csv", filled)
+    result = run_command("centro.pb sul.pb --catalog catalog.csv")
+    expect result.exit_code == 0 and result.stdout == counted_by_catalog
+    expect result.stderr.contains("\nPonte          2 of 2      2   R$ 60,00  funded\n")
+    expect not result.stderr.contains("Same project?")
+  })
+}
+
+test "the delegates' list goes by the catalog's names and costs" with scenarios {
+  merged = """
+    META
+    key;value
+    polling_places;Centro,Sul
+    vote_type;approval
+    rule;greedy
+    budget;170.00
+    funded_cost;102.00
+    num_projects;2
+    num_votes;5
+    num_refused;3
+    min_length_as_cast;1
+    max_sum_cost_as_cast;100.00
+    PROJECTS
+    project_id;name;cost;votes;selected;listed_as
+    4;Praça;102.00;4;1;Centro:2,Sul:1
+    1;Creche;100.00;1;0;Centro:1
+    CHANGES
+    project_id;name;cost;action;into;listed_as
+    2;Creche do Sul;70.00;withdrawn;;Sul:2
+    3;Ponte;62.00;merged;4;Centro:3,Sul:3
+    CATALOG
+    polling_place;project_id;name_as_sent;cost_as_sent;counted_as
+    Centro;3;Ponte;60.00;3
+    Sul;1;Praca;40.00;4
+    Sul;2;Creche;70.00;2
+    Sul;3;PONTE;65.00;3
+    VOTES
+    polling_place;line;voter_id;vote
+    Centro;13;1;4
+    Centro;14;2;1
+    Centro;15;3;4
+    Sul;16;4;4
+    Sul;17;5;4
+    REFUSED
+    polling_place;line;voter_id;reason;as_sent
+    Sul;13;1;its projects cost more than max_sum_cost;"1;1,3"
+    Sul;14;2;all of its projects were withdrawn;"2;2"
+    Sul;15;3;all of its projects were withdrawn;"3;2"
+
+    """
+  with_tool(() => {
+    write_two_places()
+    write_file("catalog.csv", "{catalog_header}SUL;3;;62\nsul;2;Creche do Sul\nSul;1;PRAÇA;\n")
+    write_file(
+      "changes.csv",
+      "action;project;into;cost\nmerged;Ponte;Praça\nwithdrawn;Creche do Sul\n",
+    )
+    write_file("merged.csv", each(counted_by_catalog, earlier))
+    command = "sul.pb centro.pb --changes changes.csv --catalog catalog.csv"
+    printed = run_command(command)
+    expect printed.exit_code == 0 and printed.stdout == merged
+    expect run_command("{command} --out merged.csv") == CommandResult { stderr: printed.stderr }
+    expect read_file("merged.csv") == merged
+  })
+}
+
+test "a catalog can tell apart a place's two namesakes, and swap two names" with scenarios {
+  merged = """
+    META
+    key;value
+    polling_places;Norte
+    vote_type;approval
+    rule;greedy
+    budget;100.00
+    funded_cost;100.00
+    num_projects;4
+    num_votes;2
+    num_refused;0
+    min_length_as_cast;1
+    PROJECTS
+    project_id;name;cost;votes;selected;listed_as
+    2;Creche do Morro;30.00;2;1;Norte:2
+    4;Quadra;20.00;1;1;Norte:3
+    1;Creche;50.00;1;1;Norte:1
+    3;Ponte;10.00;0;0;Norte:4
+    CHANGES
+    project_id;name;cost;action;into;listed_as
+    CATALOG
+    polling_place;project_id;name_as_sent;cost_as_sent;counted_as
+    Norte;2;Creche;30.00;2
+    Norte;3;Ponte;20.00;4
+    Norte;4;Quadra;10.00;3
+    VOTES
+    polling_place;line;voter_id;vote
+    Norte;13;1;1,2
+    Norte;14;2;2,4
+    REFUSED
+    polling_place;line;voter_id;reason;as_sent
+
+    """
+  with_tool(() => {
+    projects = "1;Creche;50\n2;Creche;30\n3;Ponte;20\n4;Quadra;10"
+    write_file("norte.pb", place_file("Norte", projects, "1;1,2\n2;2,3"))
+    rows = "Norte;2;Creche do Morro;\nNorte;3;Quadra;\nNorte;4;Ponte;\n"
+    write_file("catalog.csv", catalog_header + rows)
+    result = run_command("norte.pb --catalog catalog.csv")
+    expect result.exit_code == 0 and result.stdout == merged
+  })
+}
+
+test "a catalog that's mistaken, or leaves a disagreement, stops the run" with scenarios {
+  (rows, message) = each(
+    (
+      "Centro;3;;60\nSul;2;Creche do Sul;\nSul;3;;65\n",
+      "catalog.csv, line 4: an earlier row settled the cost of \"PONTE\" at R$ 60,00",
+    ),
+    (
+      "Centro;1;;100\nCentro;3;;60\nSul;1;Ponte;\n",
+      "projects 1 and 3 of Sul are both named \"PONTE\"",
+    ),
+    ("Centro;1;;100\n", "\"Ponte\" costs R$ 60,00 in Centro, but R$ 65,00 in Sul"),
+  )
+  with_tool(() => {
+    write_two_places()
+    write_file("catalog.csv", catalog_header + rows)
+    expect run_command("centro.pb sul.pb --catalog catalog.csv") == failed(1, message)
+    expect run_command("centro.pb sul.pb --catalog catalog.csv --out out") == failed(1, message)
+    expect read_file("out") == earlier
+  })
+}
+
+test "--out never replaces the catalog, whatever it holds" with scenarios {
+  contents = each(Text(catalog_header), "", earlier)
+  with_tool(() => {
+    write_file("catalog", contents)
+    expect run_command("centro --catalog catalog --out ./catalog")
+      == failed(2, "--out would overwrite the input catalog")
+    expect read_file("catalog") == contents
+
+    write_file("catalog", catalog_header)
+    expect run_command("centro --out catalog") == not_replaced("catalog")
   })
 }
