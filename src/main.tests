@@ -164,16 +164,25 @@ test "two runs at once act as if one ran after the other" with scenarios {
   with_tool(() => check_concurrent("centro --out out", "ribeira --out out"))
 }
 
-// The files are named in a random order.
-fn expect_plain_count(poll: Poll, edit rng: random.Rng) {
+fn catalog_option(poll: Poll) -> Str {
+  if poll.has_catalog { " --catalog catalog" } else { "" }
+}
+
+// Counts with and without a catalog. The files are named in a random order.
+fn expect_plain_count(drawn: Poll, edit rng: random.Rng) {
+  poll = Poll { ..drawn, has_catalog: each(false, true) }
   var sites = poll.sites()
   rng.shuffle(edit sites)
   with_tool(() => {
     for site in sites { write_file(site.name, poll.place_file(site)) }
     write_file("list", model.changes_file(poll))
+    write_file("catalog", model.catalog_file(poll, edit rng))
+
+    files = sites.map(site => site.name).join(" ")
+    expect csv.rows(run_command("{files} --listings").stdout, ';') == model.listing_rows(poll)
 
     flag = if poll.citywide_ids { " --citywide-ids" } else { "" }
-    result = run_command("{sites.map(site => site.name).join(" ")} --changes list{flag}")
+    result = run_command("{files} --changes list{flag}{catalog_option(poll)}")
     expect result.exit_code == 0
     expect csv.rows(result.stdout, ';') == model.merged_rows(poll)
     expect result.stderr.starts_with("{model.warnings(poll)}Project ")
@@ -196,7 +205,10 @@ test "a busy election agrees with a plain count" (poll: Poll, seed: u32) with sc
 fn count_rewritten(poll: Poll, rewrite: fn(Str) -> Text) -> CommandResult {
   for site in poll.sites() { write_file(site.name, rewrite(poll.place_file(site))) }
   write_file("list", rewrite(model.changes_file(poll)))
-  run_command("{poll.sites().map(site => site.name).join(" ")} --changes list")
+  var rng = random.new(0)
+  write_file("catalog", rewrite(model.catalog_file(poll, edit rng)))
+  files = poll.sites().map(site => site.name).join(" ")
+  run_command("{files} --changes list{catalog_option(poll)}")
 }
 
 // Leaves out the refused ballots, whose rows are given just as they were sent.
@@ -237,6 +249,7 @@ test "--out replaces any merged file, and nothing else that has contents" (poll:
     others: List<List<u8>> = [
       sent.bytes,
       model.changes_file(poll).bytes,
+      model.catalog_file(poll, edit rng).bytes,
       first_part(sent, edit rng),
       first_part(merged, edit rng),
       concat([merged, sent, "\n"]),
@@ -291,7 +304,8 @@ test "wherever a stray section starts among the ballots, the run stops there" (
   rows.insert(line - 1, "{start_of_section(edit rng)}\n7;1\n{start_of_section(edit rng)}")
   with_tool(() => {
     write_file("sent", disguises.with_unseen(rows.join("\n"), edit rng))
-    result = run_command("sent --out out")
+    write_file("catalog", catalog_header)
+    result = run_command("sent --out out{catalog_option(poll)}")
     expect result.exit_code == 1 and result.stderr.starts_with("ballot-merge: sent, line {line}: ")
     expect read_file("out") == earlier
   })

@@ -1,5 +1,6 @@
 // A slow, plain count of a small election, written from SPEC.md and NOTES.md. It calls none of the
 // program's code. main.tests compares the two on generated elections.
+import random
 import unicode
 import ./polls { Poll, Site, Station, Vote, Work, name_of, quoted }
 
@@ -54,6 +55,53 @@ fn decide(poll: Poll) -> (Text, List<Group>) {
 
 pub fn changes_file(poll: Poll) -> Text { decide(poll).0 }
 
+// Returns a catalog that gives each work its true name and cost, with its rows in a random order.
+pub fn catalog_file(poll: Poll, edit rng: random.Rng) -> Text {
+  var rows = List<Text>()
+  for work in listed_works(poll) {
+    sites = sites_listing(poll, work)
+    is_disputed = sites.any(site => poll.sent_cost(poll.station(site), work) != poll.costs[work])
+    settler = rng.below(sites.size)
+    for at, site in sites {
+      station = poll.station(site)
+      has_name = station.is_fully_cataloged or poll.sent_as(station, work) != work
+      has_cost = station.is_fully_cataloged or (is_disputed and at == settler)
+      if not has_name and not has_cost and rng.chance(0.5) { continue }
+
+      place = quoted(if rng.chance(0.5) { site.title } else { unicode.upper(site.title) })
+      name = if has_name { quoted(name_of(work, station.is_respelled)) } else { "" }
+      cost = if has_cost { poll.reais(poll.costs[work], station.notation) } else { "" }
+      rows.push("{place};{station.number_of(work)};{name};{cost}\n")
+    }
+  }
+
+  rng.shuffle(edit rows)
+  "polling_place;project_id;name;cost\n{rows.join("")}"
+}
+
+// A listing's name and cost, as its place sent them.
+fn sent_cells(poll: Poll, station: Station, work: Work) -> List<Text> {
+  name = unicode.nfc(name_of(poll.sent_as(station, work), station.is_respelled))
+  [name, poll.reais(poll.sent_cost(station, work))]
+}
+
+// Returns every cell that --listings prints.
+pub fn listing_rows(poll: Poll) -> List<List<Text>> {
+  var rows: Rows = [["polling_place", "project_id", "name", "cost", "name_as_sent", "cost_as_sent"]]
+  for name in 0..=5 {
+    for site in poll.sites() {
+      station = poll.station(site)
+      for work in station.works() {
+        if poll.sent_as(station, work) != name { continue }
+        origin: List<Text> = [site.title, station.number_of(work), "", ""]
+        rows.push(origin + sent_cells(poll, station, work))
+      }
+    }
+  }
+
+  rows
+}
+
 fn fault_in(poll: Poll, station: Station, vote: Vote) -> Text? {
   match vote.mishap() {
     some(:open_quote) => return "its row can't be read: a quote isn't closed"
@@ -76,7 +124,7 @@ fn fault_in(poll: Poll, station: Station, vote: Vote) -> Text? {
     return "it chooses more projects than max_length"
   }
 
-  cost = works.sum(work => poll.costs[work])
+  cost = works.sum(work => poll.sent_cost(station, work))
   if cost < (poll.min_cost else 0) { return "its projects cost less than min_sum_cost" }
   if poll.max_cost() is some(most) and cost > most {
     return "its projects cost more than max_sum_cost"
@@ -176,6 +224,24 @@ fn meta_section(poll: Poll, outcome: Count) -> Rows {
   rows
 }
 
+fn catalog_section(poll: Poll) -> Rows {
+  var rows: Rows = [
+    ["CATALOG"],
+    ["polling_place", "project_id", "name_as_sent", "cost_as_sent", "counted_as"],
+  ]
+  for site in poll.sites() {
+    station = poll.station(site)
+    for work in station.works() {
+      if poll.sent_as(station, work) != work or poll.sent_cost(station, work) != poll.costs[work] {
+        origin: List<Text> = [site.title, station.number_of(work)]
+        rows.push(origin + sent_cells(poll, station, work) + [id_of(poll, work)])
+      }
+    }
+  }
+
+  rows
+}
+
 // Returns every cell of the merged file.
 pub fn merged_rows(poll: Poll) -> List<List<Text>> {
   outcome = count(poll)
@@ -198,6 +264,7 @@ pub fn merged_rows(poll: Poll) -> List<List<Text>> {
     }
   }
 
+  if poll.has_catalog { rows.append(catalog_section(poll)) }
   rows.append([["VOTES"], ["polling_place", "line", "voter_id", "vote"]])
   rows.extend(outcome.counted)
   rows.append([["REFUSED"], ["polling_place", "line", "voter_id", "reason", "as_sent"]])

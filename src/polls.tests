@@ -6,13 +6,15 @@ pub type Work = Int where 0 <= it <= 5
 pub type Digit = Int where 0 <= it <= 9
 type Few = Int where 0 <= it <= 3
 
-// Two spellings of each work's name, in alphabetical order. No place lists work 5.
+// Two spellings of each work's name, in alphabetical order. No place lists work 5, except
+// by sending another work under its name.
 const spellings: List<(Text, Text)> = [
   ("Área de Lazer", "ÁREA\u{a0} DE  LAZER"),
   ("Asfalto; Rua \"B\"", "asfalto; rua \"b\""),
   ("creche", "Creche"),
   ("Praca", "PRACA"),
   ("Praça", "prac\u{327}a"),
+  ("Zoológico", "ZOOLÓGICO"),
 ]
 
 pub fn name_of(work: Work, is_respelled: Bool) -> Text {
@@ -51,6 +53,11 @@ pub data Station {
   has_num_votes: Bool,
   is_from_spreadsheet: Bool,
   votes: List<Vote>,
+  // If there's a catalog to put them right, the name and the cost that each work is sent with.
+  wrong_names: [Work?; 5],
+  wrong_costs: [Digit?; 5],
+  // Whether the catalog fills in this place's names and costs even where it needn't.
+  is_fully_cataloged: Bool,
 }
 
 pub data Poll {
@@ -65,6 +72,7 @@ pub data Poll {
   half_spare_cost: Digit?,
   citywide_ids: Bool,
   decisions: List<Decision>,
+  has_catalog: Bool,
 }
 
 // Generated polls tend to be quiet. This adds so many ballots that projects compete for the money.
@@ -93,6 +101,11 @@ pub fn Vote.mishap(self) -> Mishap? { Mishap.all.get(@luck - 4) }
 
 pub fn Station.lists(self, work: Work) -> Bool {
   work != 5 and @omitted.0 != work and @omitted.1 != work
+}
+
+// The works that it lists, in the order of its file.
+pub fn Station.works(self) -> List<Work> {
+  List<Work>.filled_by(6, at => (5 * at + @shift) % 6).filter(work => @lists(work))
 }
 
 pub fn Station.ballot_count(self) -> Int { @votes.count(vote => vote.mishap() != :blank_row) }
@@ -126,6 +139,15 @@ pub fn Poll.budget(self) -> Int { 2 * @half_budget }
 pub fn Poll.max_length(self) -> Int? { (@min_length else 1) + (try @spare_length) }
 pub fn Poll.max_cost(self) -> Int? { (@min_cost else 0) + 2 * (try @half_spare_cost) }
 
+// The work whose name this one is sent under.
+pub fn Poll.sent_as(self, station: Station, work: Work) -> Work {
+  if @has_catalog { station.wrong_names[work] else work } else { work }
+}
+
+pub fn Poll.sent_cost(self, station: Station, work: Work) -> Digit {
+  if @has_catalog { station.wrong_costs[work] else @costs[work] } else { @costs[work] }
+}
+
 pub fn Poll.reais(self, amount: Int, notation: Notation = :point) -> Text {
   total = amount * @scale.cents
   (whole, cents) = (total / 100, (total % 100).zero_pad(2))
@@ -155,11 +177,10 @@ fn Poll.meta_and_projects(self, site: Site) -> List<Text> {
   if station.has_num_votes { rows.push("num_votes;{station.ballot_count()}") }
 
   rows.append(["PROJECTS", "project_id;cost;name"])
-  for at in 0..6 {
-    work = (5 * at + station.shift) % 6
-    if not station.lists(work) { continue }
-    name = quoted(name_of(work, station.is_respelled))
-    rows.push("{station.number_of(work)};{@reais(@costs[work], station.notation)};{name}")
+  for work in station.works() {
+    name = quoted(name_of(@sent_as(station, work), station.is_respelled))
+    cost = @reais(@sent_cost(station, work), station.notation)
+    rows.push("{station.number_of(work)};{cost};{name}")
   }
 
   rows
