@@ -37,6 +37,11 @@ ln -s sul.pb link
 expect_exit 2 "$PROGRAM" sul.pb --out link
 expect_line err 'ballot-merge: --out would overwrite the input sul.pb'
 
+"$PROGRAM" sul.pb --listings > catalog.csv
+ln -s catalog.csv catalog_link
+expect_exit 2 "$PROGRAM" sul.pb --catalog catalog.csv --out catalog_link
+expect_line err 'ballot-merge: --out would overwrite the input catalog.csv'
+
 # Nor will it overwrite a place's file that isn't an input.
 cp sul.pb other.pb
 ln -s other.pb other_link

@@ -47,3 +47,15 @@ awk -F';' '
 ' merged.csv
 sort -o expected expected
 sort found | diff expected -
+
+# A catalog with a row for each of the 100,000 listings renames every project and settles its cost.
+"$PROGRAM" ./*.pb --listings > listings.csv
+awk -F';' -v OFS=';' 'NR > 1 { $3 = "Nova " $5; $4 = "7,50" } { print }' listings.csv > catalog.csv
+sed 's/Obra/Nova Obra/g' changes.csv > renamed.csv
+sed -n '/^VOTES$/,$p' merged.csv > ballots
+"$PROGRAM" ./*.pb --catalog catalog.csv --changes renamed.csv --out merged.csv 2> summary
+sed -n '/^VOTES$/,$p' merged.csv | cmp ballots -
+[ "$(sed -n '/^CATALOG$/,/^VOTES$/p' merged.csv | grep -c '^Escola ')" = 100000 ]
+
+# That file can be replaced in its turn.
+"$PROGRAM" 0.pb --out merged.csv 2> summary
