@@ -16,6 +16,7 @@ pub fn Catalog.new() -> Catalog { Catalog { names: Map(), costs: Map() } }
 
 // The name that the listing is counted under. `place_name` is spelled as in the place's own file.
 pub fn Catalog.name_of(self, place_name: Str, listing: Listing) -> Str {
+  if @names.is_empty() { return listing.name }  // This saves building a key.
   @names.get((place_name, listing.number)) else listing.name
 }
 

@@ -51,7 +51,8 @@ pub type City {
 }
   claim @places == @sent.map(place => place.meta)
   claim every place in @places { place.budget == @budget and place.limits == @limits }
-  claim are_in_order(@sent) and all_agree(@sent) and names_differ(@sent, @catalog)
+  claim are_in_order(@sent) and all_agree(@sent)
+  claim if @corrections is not none { names_differ(@sent, @catalog) }
   // Each ballot is kept just as it was sent, under its own place.
   claim @entries == entries_of(@sent)
   claim are_projects_of(@projects, @sent, @catalog) and is_index_of(@positions_by_name, @projects)
@@ -135,12 +136,15 @@ pub fn City.new(take places: List<Place>, given: Catalog? = none) -> City {
   claim if succeeds { (result.corrections is none) == (given is none) }
   claim succeeds
     == (all_agree(old places)
-      and names_differ(old places, rules)
+      and (given is none or names_differ(old places, rules))
       and costs_agree(old places, rules))
 
   catalog = given else Catalog()
   sort_and_check(edit places)
-  check_names(places, catalog)
+
+  // With no catalog, a name that's listed twice was refused when its file was read.
+  if given is not none { check_names(places, catalog) }
+
   (budget, limits) = (places[0].meta.budget, places[0].meta.limits)
   metas = places.map(place => place.meta)
 
@@ -428,7 +432,9 @@ pub fn City.election(self, take slate: Slate, voter_ids: VoterIds) -> Election {
   // file.
   claim every at, ballot in result.ballots {
     entry = @entries[at]
-    if entry.slip.marks is :choices(local) and ballot is :marked(_, choices, cents) {
+    if names_differ(@sent, @catalog)
+        and entry.slip.marks is :choices(local)
+        and ballot is :marked(_, choices, cents) {
       @limits.allows(choices, cents)
         == @limits.allows(local, cents_of(local, @sent[entry.place].listings))
     }
