@@ -63,14 +63,7 @@ pub type City {
     @costs_by_place[at] == place.listings.map(listing => listing.cost)
   }
   // No listing is counted under another name or cost without a record of it.
-  claim every at, place in @sent {
-    every row, listing in place.listings {
-      project = @positions_by_place[at][row]
-      @projects[project].is_as_sent(listing)
-        or (@corrections is some(all)
-          and all.has(Correction { place_name: place.meta.place_name, listing, project }))
-    }
-  }
+  claim are_all_recorded(@corrections else [], @sent, @positions_by_place, @projects)
 
 // Names are in order of their letters, and accents only break ties.
 spec fn rank_of(name: Str) -> (Text, Text) { (text_search.fold(name_key(name)), name_key(name)) }
@@ -143,7 +136,9 @@ pub fn City.new(take places: List<Place>, given: Catalog? = none) -> City {
   sort_and_check(edit places)
 
   // With no catalog, a name that's listed twice was refused when its file was read.
-  if given is not none { check_names(places, catalog) }
+  if given is not none {
+    for place in places { check_names(place, catalog) }
+  }
 
   (budget, limits) = (places[0].meta.budget, places[0].meta.limits)
   metas = places.map(place => place.meta)
@@ -213,28 +208,36 @@ fn check_agreement(first: Meta, second: Meta) {
   }
 }
 
-spec fn names_differ(places: [Place], catalog: Catalog) -> Bool {
-  every place in places {
-    place.listings.all_distinct(listing => key_of(listing, place, catalog))
-  }
+spec fn has_no_name_twice(place: Place, catalog: Catalog) -> Bool {
+  place.listings.all_distinct(listing => key_of(listing, place, catalog))
 }
 
-fn check_names(places: [Place], catalog: Catalog) {
-  claim succeeds == names_differ(places, catalog)
+spec fn names_differ(places: [Place], catalog: Catalog) -> Bool {
+  every place in places { has_no_name_twice(place, catalog) }
+}
 
-  for place in places {
-    place_name = place.meta.place_name
-    var numbers = Map<Text, Text>()
-    for listing in place.listings {
-      name = catalog.name_of(place_name, listing)
-      key = name_key(name)
-      if numbers.get(key) is some(first) {
-        both = "projects {first} and {listing.number} of {place_name}"
-        fail Conflict { message: "{both} are both named \"{name}\"" }
-      }
+fn check_names(place: Place, catalog: Catalog) {
+  claim succeeds == has_no_name_twice(place, catalog)
 
-      numbers[key] = listing.number
+  place_name = place.meta.place_name
+  var positions = Map<Text, Size>()
+  for at, listing in place.listings {
+    invariant every done in 0..at {
+      positions.get(key_of(place.listings[done], place, catalog)) == done
     }
+
+    invariant every key, done in positions {
+      done < at and key == key_of(place.listings[done], place, catalog)
+    }
+
+    name = catalog.name_of(place_name, listing)
+    key = name_key(name)
+    if positions.get(key) is some(first) {
+      both = "projects {place.listings[first].number} and {listing.number} of {place_name}"
+      fail Conflict { message: "{both} are both named \"{name}\"" }
+    }
+
+    positions[key] = at
   }
 }
 
@@ -351,8 +354,32 @@ fn index_by_name(projects: [Project]) -> Map<Text, Size> {
   positions
 }
 
-spec fn Project.is_as_sent(self, listing: Listing) -> Bool {
-  name_key(@name) == name_key(listing.name) and @cost == listing.cost
+// Whether the project has the name and cost that the listing was sent with, or there's a record.
+spec fn is_recorded(
+  corrections: [Correction],
+  listing: Listing,
+  place: Place,
+  project: Size,
+  projects: [Project],
+) -> Bool {
+  projects.get(project) is some(counted)
+    and ((name_key(counted.name) == name_key(listing.name) and counted.cost == listing.cost)
+      or corrections.has(Correction { place_name: place.meta.place_name, listing, project }))
+}
+
+spec fn are_all_recorded(
+  corrections: [Correction],
+  places: [Place],
+  positions: [List<Size>],
+  projects: [Project],
+) -> Bool {
+  every at, place in places {
+    every row, listing in place.listings {
+      at < positions.size
+        and row < positions[at].size
+        and is_recorded(corrections, listing, place, positions[at][row], projects)
+    }
+  }
 }
 
 fn find_corrections(
@@ -360,9 +387,20 @@ fn find_corrections(
   positions: [List<Size>],
   projects: [Project],
 ) -> List<Correction> {
+  claim are_all_recorded(result, places, positions, projects)
+
   var corrections = List<Correction>()
   for at, place in places {
+    invariant are_all_recorded(corrections, places[..at], positions, projects)
+
     for row, listing in place.listings {
+      invariant are_all_recorded(corrections, places[..at], positions, projects)
+      invariant every done in 0..row {
+        at < positions.size
+          and done < positions[at].size
+          and is_recorded(corrections, place.listings[done], place, positions[at][done], projects)
+      }
+
       project = positions[at][row]
       counted = projects[project]
       if counted.cost != listing.cost or name_key(counted.name) != name_key(listing.name) {
