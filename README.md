@@ -22,9 +22,9 @@ Without `--out`, the merged file is printed. Add `--citywide-ids` if a `voter_id
 person at every polling place, so that nobody is counted at two of them.
 
 `--out` replaces a regular file only if it's empty or is a merged file. A merged file is recognized by
-its layout. It has the five sections under [The count](#the-count), in that order, each with its usual
-header and with rows as wide as that. Its `META` starts with the program's own nine keys, from
-`polling_places` to `min_length_as_cast`, and has no `subunit`. Its rows match `num_projects`,
+its layout. It has the sections under [The count](#the-count), with or without `CATALOG`, in that order,
+each with its usual header and with rows as wide as that. Its `META` starts with the program's own nine
+keys, from `polling_places` to `min_length_as_cast`, and has no `subunit`. Its rows match `num_projects`,
 `num_votes` and `num_refused`, and the last one is ended. So one that was cut short, or saved again by
 a spreadsheet with padding or CR LF, is refused too. Remove it, or choose another name.
 
@@ -66,8 +66,34 @@ stops the run too, while `ana;`, `A17;` and `107` are blank ballots. A heading s
 one that isn't in the first cell, goes unnoticed if it has no header below it, and its rows are counted.
 
 **Projects are matched across places by name,** ignoring case and extra spaces. All the files must
-agree on the budget, the limits and each project's cost. If the summary shows a project at fewer
-places than you expect, look for a second spelling of it.
+agree on the budget, the limits and each project's cost, unless a catalog settles that cost. If the
+summary shows a project at fewer places than you expect, look for a second spelling of it. Standing
+projects whose names differ only in accents get a line above the summary's table:
+
+    Same project? Praca / Praça
+
+## The catalog
+`--catalog FILE` says which listings are the same project, so that you needn't edit what a place sent.
+A row is about what that place listed under that number. Further columns are ignored.
+
+    polling_place;project_id;name;cost
+    Sul;1;Praça;
+    Sul;2;Creche do Sul;
+    Sul;3;;60,00
+
+- A filled `name` replaces the listing's own, and listings are then matched by name. It's these
+  resulting names that must differ within each place, and that the delegates' list uses.
+- A filled `cost` settles the cost of the listing's whole project, whose listings may then differ. A
+  ballot is still checked against the limits at the costs that its own place listed.
+- The run stops at the first row with an unknown place or number, a bad amount, a listing that an
+  earlier row had, or a different cost for a project that an earlier row settled. Otherwise the order
+  of the rows doesn't matter.
+
+For a catalog to start from, `--listings` makes no count, and prints a row for each listing with its
+`name_as_sent` and `cost_as_sent`, in order of names and then of places. Costs that disagree and names
+listed twice don't stop it. It takes no other option.
+
+    out/ballot-merge example/*.pb --listings > catalog.csv
 
 ## The delegates' list
 It names projects, and is applied from top to bottom.
@@ -88,6 +114,7 @@ over. A tie goes to the cheaper project, and then by name. [NOTES.md](NOTES.md) 
 | `META` | The settings and totals. |
 | `PROJECTS` | The projects that stand, with citywide numbers, from first to last. `selected` is 1 if funded. |
 | `CHANGES` | The other projects, and where their votes went. |
+| `CATALOG` | Only with `--catalog`: each listing whose own name or cost isn't its project's, before the delegates' changes. `counted_as` is that project's number. |
 | `VOTES` | Each counted ballot, in citywide numbers, with the place and line that it came from. |
 | `REFUSED` | Each other ballot, with the reason and its row as it was sent. |
 
@@ -106,13 +133,20 @@ Each stage is proved for any input, whenever it finishes. That it never crashes 
   another section. An unreadable ballot doesn't hold up the rest.
 - A row of the delegates' list that's accepted merges or withdraws just the project that it names,
   with its parts. A merged project costs what the row says, or else the sum of the two.
+- Once its listing is found, a row of the catalog that's accepted renames just that listing, and
+  settles the cost of just the project that it ends up in. No row changes a cost that's settled.
 
 **Combining**
 - The files are combined just if no two name the same place, and all agree on the budget, the limits
-  and each project's cost.
-- There's one citywide project for each name, and places and projects are in alphabetical order.
+  and each cost that isn't settled. With a catalog, no place may end up with one name twice, either.
+- There's one citywide project for each resulting name. Places and projects are in alphabetical order.
 - Each ballot reaches the count once, in order of place and row, with its own voter. Each of its
-  choices becomes the citywide project with the name and cost that its place listed.
+  choices becomes the citywide project with the name and cost that its place listed, or that the
+  catalog gave instead.
+- Whatever a catalog says, a ballot is within the limits just if it is by its own place's numbers and
+  costs.
+- Each listing whose project has another name or cost is kept for `CATALOG`, with that project. Without
+  a catalog, there's no such listing.
 
 **Counting**
 - The funded projects never cost more than the budget.
@@ -131,6 +165,8 @@ Each stage is proved for any input, whenever it finishes. That it never crashes 
 - Each ballot gets one row, among the counted or the refused, with its own place, line, voter and
   verdict. A refused one also has its row as it was sent.
 - Each standing project gets one row, with its own number, name, cost, votes and result.
+- Each listing that was kept for `CATALOG` gets one row, with its place, number, name and cost as sent,
+  and its project's number.
 - Each input is checked not to be `--out` before it's read. Nothing is saved once a file has been
   found to be unreadable or to have a mistake.
 - Nothing is saved until `--out` has been checked. Unless it names a standard stream, a regular file
@@ -142,20 +178,24 @@ Each stage is proved for any input, whenever it finishes. That it never crashes 
   reading amounts and `META`. So is that a well-formed file or list is accepted.
 - Telling a merged file from any other, and that `--out` accepts what it should.
 - Which spellings are the same name or `voter_id`, and which letter an accented one sorts with.
-- That every row of the delegates' list is applied, and that the command hands each stage's result to
-  the next.
+- That every row of the delegates' list and of the catalog is applied, and that the command hands each
+  stage's result to the next.
+- Finding the listing that a catalog's row is about, refusing a second row for it, and that the rows'
+  order doesn't matter. So is that `CATALOG` has no other listings, and the order of its rows.
+- All that `--listings` prints.
 - Which reason a ballot gets when several are true, and the words for each.
 - Putting the rows under their headings as text, the `vote` and `listed_as` cells, the merged file's
   `META` and `CHANGES`, carried settings and columns, escaping formulas, and the summary with
-  its lines about `num_votes`.
+  its lines about `num_votes` and accents.
 
-The tests compare every cell of the merged file with a separate, plain count of generated elections.
+The tests compare every cell of the merged file and of `--listings` with a separate, plain count of
+generated elections, each with and without a catalog that puts wrong names and costs right.
 Those have one to four places, in any order, with different projects, numbers and spellings, amounts
 from cents to millions, all four limits, and damaged rows. Invisible characters and empty cells are
 scattered through them too, and mustn't change the count. Carried settings and columns, formulas and
 mistyped rows have examples instead. The tests also check that a crash leaves either the old merged
 file or the new one. They count 20,000 polling places, and half a million ballots, which takes about
-a second and 300 MB.
+a second and 300 MB, or two seconds and 360 MB with a catalog of 100,000 rows.
 
 **Checked at run time.** A stage checks that what it's handed fits together, such as that each choice
 is a listed project and that there's a verdict for each ballot. If a bug broke that, the run would
