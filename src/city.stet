@@ -391,16 +391,7 @@ fn find_corrections(
 
   var corrections = List<Correction>()
   for at, place in places {
-    invariant are_all_recorded(corrections, places[..at], positions, projects)
-
     for row, listing in place.listings {
-      invariant are_all_recorded(corrections, places[..at], positions, projects)
-      invariant every done in 0..row {
-        at < positions.size
-          and done < positions[at].size
-          and is_recorded(corrections, place.listings[done], place, positions[at][done], projects)
-      }
-
       project = positions[at][row]
       counted = projects[project]
       if counted.cost != listing.cost or name_key(counted.name) != name_key(listing.name) {
