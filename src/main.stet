@@ -19,7 +19,7 @@ import ./summary
 // Combines the polling places' files, and works out which projects are funded.
 data Options {
   files: Files,        // one from each polling place
-  catalog: cli.File?,  // says which listings are the same project, and what it costs
+  catalog: cli.File?,  // says which listings are the same project, and settles costs
   changes: cli.File?,  // the delegates' list of merged and withdrawn projects
   out: cli.File?,      // save the merged file here, instead of printing it
   citywide_ids: Bool,  // the same voter_id at two polling places is the same voter
