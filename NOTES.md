@@ -1,7 +1,9 @@
 # Notes
 
 ## Open questions about the spec
-None.
+- What should happen if the committed projects alone cost more than the budget? They can't all be
+  funded without breaking rule 1. For now no count is made: the run exits with 1, and gives the list's
+  name, their cost and the budget.
 
 ## Rules that must always hold
 1. The funded projects never cost more than the budget, even by a cent.
@@ -9,7 +11,8 @@ None.
 3. If I chose two projects that were later merged, the merged project gets one vote from me.
 4. A withdrawn project gets no votes and no money, and my other choices still count.
 5. A ballot that broke the voting limits isn't counted, and nobody is counted twice.
-6. A project is never passed over while there's money for it at its turn, in order of votes.
+6. A project is never passed over while there's money for it at its turn. The committed projects
+   have their turns first, and then the others, in order of votes.
 7. A number on my ballot means the project that my polling place listed under it, at that cost,
    unless the catalog gives that listing another name or settles its project's cost.
 8. Nothing is counted if two files name the same place, or differ on the budget, a limit or a cost
@@ -20,6 +23,9 @@ None.
 11. A catalog never changes whether my ballot is within the voting limits.
 12. Without `--catalog` or `--listings`, the same files give the same merged file as they did before
     there were catalogs.
+13. Whenever a count is made, every committed project is funded, even with no votes.
+14. Committing a project never changes whether my ballot is counted, or any project's votes.
+15. A list that commits nothing gives the same merged file as it did before projects could be committed.
 
 ## Other rules
 - Files follow Pabulib's .pb layout, with approval ballots only.
@@ -58,7 +64,12 @@ None.
 - Invisible characters, such as a zero-width space, a soft hyphen, a DOS end-of-file mark or a spare
   CR at a line's end, are dropped from every cell. Other control characters are kept. An accent that's
   stored apart from its letter is joined to it. A refused ballot's `as_sent` is left as it was.
-- A project with no votes isn't funded.
+- A project with no votes isn't funded, unless it's committed.
+- The committed projects have to fit in the budget at the costs that the whole list leaves them. So
+  they may be over it partway down, if a later merge brings them back within it.
+- A committed project can't be merged into another, even if that one is committed too.
+- A place's own setting named `committed` is carried like any other. Its key is taken only in a count
+  that has committed projects.
 - A merged project keeps the name of the one that it was merged into. Withdrawing it withdraws all
   of its parts. The delegates' list can't name a project that an earlier row removed.
 - An amount is never rounded. A dot before three digits marks thousands, so 150.000 is 150 thousand.
