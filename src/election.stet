@@ -58,6 +58,7 @@ pub fn Election.count(self) -> Outcome {
   claim result.awards.all_distinct(award => award.candidate.project)
   claim every award in result.awards {
     @slate.costs.get(award.candidate.project) == award.candidate.cost
+      and @slate.is_committed.get(award.candidate.project) == award.candidate.is_committed
       and award.candidate.votes == @supporters(award.candidate.project)
   }
 
@@ -90,13 +91,16 @@ fn candidates(slate: Slate, votes: [Size]) -> List<Candidate> {
 
   claim result.all_distinct(entry => entry.project)
   claim every entry in result {
-    votes.get(entry.project) == entry.votes and slate.costs.get(entry.project) == entry.cost
+    votes.get(entry.project) == entry.votes
+      and slate.costs.get(entry.project) == entry.cost
+      and slate.is_committed.get(entry.project) == entry.is_committed
   }
 
   var standing = List<Candidate>()
   for project, cost in slate.costs {
     if slate.is_standing(project) {
-      standing.push(Candidate { project, votes: votes[project], cost })
+      is_committed = slate.is_committed[project]
+      standing.push(Candidate { project, votes: votes[project], cost, is_committed })
     }
   }
 

@@ -18,3 +18,19 @@ test "a merged project overtakes a rival, and a withdrawn favorite gets nothing"
   ]
   expect outcome.verdicts[5] == :refused(:outside_limits(:too_many_projects))
 }
+
+test "a committed project keeps its votes, and takes the favorite's money" {
+  var slate = Slate([60, 50]), cast = List<Ballot>()
+  slate.commit(1)
+  for at, choice in [0, 0, 1] {
+    cast.push(:marked(ballots.Voter { roll: 0, id: "{at}" }, [choice], slate.costs[choice].units))
+  }
+
+  outcome = Election { budget: 100, limits: Limits {}, slate, ballots: cast }.count()
+  committed = Candidate { project: 1, votes: 1, cost: 50, is_committed: true }
+  expect outcome.counted() == 3
+  expect outcome.awards == [
+    Award { candidate: committed, is_funded: true },
+    Award { candidate: Candidate { project: 0, votes: 2, cost: 60 }, is_funded: false },
+  ]
+}

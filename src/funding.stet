@@ -1,15 +1,16 @@
-// Funds projects in order of votes while the money lasts.
+// Funds the committed projects, and then the others in order of votes, while the money lasts.
 import ./money { Amount }
 
-pub data Candidate { project: Size, votes: Size, cost: Amount }
+pub data Candidate { project: Size, votes: Size, cost: Amount, is_committed: Bool = false }
 pub data Award { candidate: Candidate, is_funded: Bool }
 
 pub spec fn cents_spent(awards: [Award]) -> Int {
   awards.sum(award => if award.is_funded { award.candidate.cost.units } else { 0 })
 }
 
-// More votes win, then the lower cost, and then the lower project number.
+// A committed project wins, then more votes, then the lower cost, and then the lower number.
 pub spec fn outranks(a: Candidate, b: Candidate) -> Bool {
+  if a.is_committed != b.is_committed { return a.is_committed }
   if a.votes != b.votes { return a.votes > b.votes }
   if a.cost != b.cost { a.cost < b.cost } else { a.project < b.project }
 }
@@ -22,11 +23,12 @@ pub spec fn is_ranked(awards: [Award]) -> Bool {
   }
 }
 
-// A project is funded just if it has a vote, and fits in what those ahead of it have left.
+// A project is funded just if it's committed or has a vote, and fits in what those ahead of it
+// left.
 pub spec fn is_funded_in_turn(awards: [Award], budget: Amount) -> Bool {
   every at, award in awards {
     award.is_funded
-      == (award.candidate.votes > 0
+      == ((award.candidate.is_committed or award.candidate.votes > 0)
         and cents_spent(awards[..at]) + award.candidate.cost.units <= budget.units)
   }
 }
@@ -45,12 +47,15 @@ pub fn fund(candidates: [Candidate], budget: Amount) -> List<Award> {
     }
   }
 
-  ranked = candidates.sorted_by(entry => (-entry.votes, entry.cost.units, entry.project))
+  ranked = candidates.sorted_by(entry => {
+    (not entry.is_committed, -entry.votes, entry.cost.units, entry.project)
+  })
+
   var awards = List<Award>(), left = budget
   for at, candidate in ranked {
     invariant awards.map(award => award.candidate) == ranked[..at]
 
-    is_funded = candidate.votes > 0 and candidate.cost <= left
+    is_funded = (candidate.is_committed or candidate.votes > 0) and candidate.cost <= left
     if is_funded { left -= candidate.cost }
     awards.push(Award { candidate, is_funded })
   }

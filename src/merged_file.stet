@@ -154,7 +154,7 @@ fn project_rows(city: City, awards: [Award]) -> List<Row> {
   }
 
   awards.map(award => {
-    Candidate { project, votes, cost } = award.candidate
+    Candidate { project, votes, cost, .. } = award.candidate
     project_row(city, project, ["{cost}", "{votes}", "{Int(award.is_funded)}"])
   })
 }

@@ -23,3 +23,11 @@ test "a withdrawn project takes its parts with it, and leaves the other choices"
   expect slate.carry([0, 1, 2]) == [2]
   expect slate.carry([0]).is_empty()
 }
+
+test "a committed project stays committed, at its new cost, when another is merged into it" {
+  var slate = four_projects()
+  slate.commit(1)
+  slate.merge(0, into: 1, cost: 25)
+  expect slate.is_committed == [false, true, false, false] and slate.costs[1] == 25
+  expect slate.carry([0, 1]) == [1]
+}

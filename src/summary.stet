@@ -10,7 +10,7 @@ pub fn render(city: City, outcome: Outcome) -> Text {
   // A project that fewer places list than expected may be spelled in two ways.
   var rows: List<List<Text>> = [["Project", "Places", "Votes", "Cost", "Result"]]
   for award in outcome.awards {
-    Candidate { project, votes, cost } = award.candidate
+    Candidate { project, votes, cost, .. } = award.candidate
     listed = city.projects[project]
     places = "{listed.sources.size} of {city.places.size}"
     rows.push([listed.name, places, "{votes}", money.show(cost), describe(award)])
