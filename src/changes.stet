@@ -1,10 +1,10 @@
-// Reads the delegates' list of merged and withdrawn projects.
+// Reads the delegates' list of merged, withdrawn and committed projects.
 import ./city { City }
 import ./money { Amount }
-import ./sheet { Line, Row, Table }
+import ./sheet { Line, Mistake, Row, Table }
 import ./slate { Slate }
 
-type Action = merged | withdrawn
+type Action = merged | withdrawn | committed
 
 // Applies the rows from top to bottom. Each may only name projects that still stand, which rules
 // out cycles and contradictions.
@@ -12,6 +12,20 @@ pub fn apply(file: [u8], city: City, edit slate: Slate) {
   lines = sheet.lines(file)
   rows = Table(lines, ["action", "project", "into", "cost"])
   for line in rows.lines { apply_row(rows.row(line), line, city, edit slate) }
+
+  // This waits for the last row, since a merge may lower a committed project's cost.
+  check_commitments(slate, city.budget)
+}
+
+// Committed projects that cost more than the budget can't all be funded, and only the delegates can
+// say what gives way.
+fn check_commitments(slate: Slate, budget: Amount) {
+  cost = slate.committed_cost()
+    else fail Mistake { message: "the committed projects' costs are too large to add" }
+  if cost > budget {
+    excess = "{money.show(cost)}, but the budget is {money.show(budget)}"
+    fail Mistake { message: "the committed projects cost {excess}" }
+  }
 }
 
 spec fn is_merged_cost(cost: Amount, cell: Str, first: Amount, second: Amount) -> Bool {
@@ -21,8 +35,17 @@ spec fn is_merged_cost(cost: Amount, cell: Str, first: Amount, second: Amount) -
 // Whether the slate has changed just as the row says, for the projects that it names.
 spec fn follows_row(after: Slate, row: Row, earlier: Slate, city: City) -> Bool {
   project = city.find_project(row.cell("project")) else return false
-  if not earlier.is_standing(project) { return false }
+  if not earlier.is_standing(project) or earlier.is_committed[project] { return false }
   action = row.cell("action").lower_ascii()
+  if action == "committed" {
+    return row.cell("into") == ""
+      and row.cell("cost") == ""
+      and after.costs == earlier.costs
+      and after.heirs == earlier.heirs
+      and after.is_committed == earlier.is_committed.with_item_at(project, true)
+  }
+
+  if after.is_committed != earlier.is_committed { return false }
   if action == "withdrawn" {
     return after.costs == earlier.costs
       and after.heirs == earlier.heirs.map(heir => if heir == project { none } else { heir })
@@ -41,8 +64,10 @@ fn apply_row(row: Row, line: Line, city: City, edit slate: Slate) {
   claim if succeeds { follows_row(slate, row, old slate, city) }
 
   action = Action.from_name(row.cell("action").lower_ascii())
-    else fail line.mistake("the action must be merged or withdrawn")
-  project = find_standing(row.cell("project"), line, city, slate)
+    else fail line.mistake("the action must be merged, withdrawn or committed")
+  name = row.cell("project")
+  project = find_standing(name, line, city, slate)
+  if slate.is_committed[project] { fail line.mistake("\"{name}\" was already committed") }
 
   match action {
     :merged => {
@@ -52,12 +77,19 @@ fn apply_row(row: Row, line: Line, city: City, edit slate: Slate) {
       slate.merge(project, into, cost)
     }
     :withdrawn => {
-      if row.cell("into") != "" or row.cell("cost") != "" {
-        fail line.mistake("a withdrawal must leave into and cost empty")
-      }
-
+      check_no_into_or_cost(row, line, "a withdrawal")
       slate.withdraw(project)
     }
+    :committed => {
+      check_no_into_or_cost(row, line, "a commitment")
+      slate.commit(project)
+    }
+  }
+}
+
+fn check_no_into_or_cost(row: Row, line: Line, what: Str) {
+  if row.cell("into") != "" or row.cell("cost") != "" {
+    fail line.mistake("{what} must leave into and cost empty")
   }
 }
 

@@ -20,7 +20,7 @@ import ./summary
 data Options {
   files: Files,        // one from each polling place
   catalog: cli.File?,  // says which listings are the same project, and settles costs
-  changes: cli.File?,  // the delegates' list of merged and withdrawn projects
+  changes: cli.File?,  // the delegates' list of merged, withdrawn and committed projects
   out: cli.File?,      // save the merged file here, instead of printing it
   citywide_ids: Bool,  // the same voter_id at two polling places is the same voter
   listings: Bool,      // print a catalog to start from, instead of counting

@@ -712,3 +712,45 @@ test "--out never replaces the catalog, whatever it holds" with scenarios {
     expect run_command("centro --out catalog") == not_replaced("catalog")
   })
 }
+
+// Counts two places with a budget of 100, where the Creche is behind in votes.
+fn count_with_list(rows: Str, options: Str = "") -> CommandResult {
+  settings = "budget;100\nmax_length;2\nunit;Aurora\nnum_votes"
+  first = "1;Praça;40\n2;Creche;50\n3;Ponte;30\n4;Horta;10"
+  write_file("centro.pb", place_file("Centro", first, "1;1,3\n2;1,3\n3;2\n4;1,2,4", "{settings};4"))
+  second = "1;Ponte;30\n2;Praça;40\n3;Muro;20"
+  write_file("sul.pb", place_file("Sul", second, "1;2\n2;1,3\n3;2", "{settings};3"))
+  write_file("list.csv", "action;project;into;cost\n{rows}\n")
+  run_command("centro.pb sul.pb --changes list.csv{options}")
+}
+
+test "a row that breaks the rules on committing stops the run at its line" with scenarios {
+  (rows, message) = each(
+    ("committed;Creche\nwithdrawn;Creche", "line 3: \"Creche\" was already committed"),
+    (
+      "committed;Muro\ncommitted;Horta\nmerged;Muro;Ponte",
+      "line 4: \"Muro\" was already committed",
+    ),
+    (
+      "committed;Horta\nmerged;Muro;Ponte\ncommitted;Muro",
+      "line 4: \"Muro\" was already merged into \"Ponte\"",
+    ),
+    (
+      "committed;Horta\ncommitted;Creche;;45",
+      "line 3: a commitment must leave into and cost empty",
+    ),
+  )
+  with_tool(() => {
+    expect count_with_list(rows) == failed(1, "list.csv, {message}")
+  })
+}
+
+test "no count is made if the committed projects cost more than the budget" with scenarios {
+  with_tool(() => {
+    expect count_with_list(
+      "committed;Creche\ncommitted;Praça\ncommitted;Muro",
+      each("", " --out out"),
+    ) == failed(1, "list.csv: the committed projects cost R$ 110,00, but the budget is R$ 100,00")
+    expect read_file("out") == earlier
+  })
+}

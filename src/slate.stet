@@ -68,6 +68,16 @@ pub fn Slate.commit(edit self, project: Size) {
   @is_committed[project] = true
 }
 
+// Returns what the committed projects cost together, or none if that's too large for an amount.
+pub fn Slate.committed_cost(self) -> Amount? {
+  var total: Amount = 0
+  for project, cost in @costs {
+    if @is_committed[project] { total = try total.checked_add(cost) }
+  }
+
+  total
+}
+
 // Returns the projects that get a vote from a ballot with these choices.
 pub fn Slate.carry(self, choices: [Size]) -> List<Size> {
   require every choice in choices { choice < @heirs.size }
