@@ -110,6 +110,12 @@ fn meta_rows(city: City, outcome: Outcome) -> List<List<Text>> {
   if limits.max_length is some(most) { rows.push(["max_length_as_cast", "{most}"]) }
   if limits.min_sum_cost > 0 { rows.push(["min_sum_cost_as_cast", "{limits.min_sum_cost}"]) }
   if limits.max_sum_cost is some(most) { rows.push(["max_sum_cost_as_cast", "{most}"]) }
+
+  committed = outcome.awards.map(award => award.candidate).filter(entry => entry.is_committed)
+  if not committed.is_empty() {
+    rows.push(["committed", ids_cell(committed.map(entry => entry.project))])
+  }
+
   rows
 }
 
@@ -204,7 +210,7 @@ spec fn Row.is_for_ballot(self, entry: Entry, verdict: Verdict, city: City) -> B
     and @cells[1] == "{entry.slip.line}"
     and @cells[2] == entry.slip.voter_id
     and match verdict {
-      :counted(projects) => @cells[3..] == [vote_cell(projects)] and @details == entry.slip.details
+      :counted(projects) => @cells[3..] == [ids_cell(projects)] and @details == entry.slip.details
       :refused(refusal) => @cells[3..] == [reason(refusal), entry.slip.text]
     }
 }
@@ -240,7 +246,7 @@ fn ballot_rows(city: City, verdicts: [Verdict]) -> BallotRows {
     origin: List<Text> = [city.places[place].place_name, "{slip.line}", slip.voter_id]
     match verdict {
       :counted(projects) => {
-        rows.counted.push(Row { cells: origin + [vote_cell(projects)], details: slip.details })
+        rows.counted.push(Row { cells: origin + [ids_cell(projects)], details: slip.details })
       }
       :refused(refusal) => rows.refused.push(Row { cells: origin + [reason(refusal), slip.text] })
     }
@@ -249,7 +255,7 @@ fn ballot_rows(city: City, verdicts: [Verdict]) -> BallotRows {
   rows
 }
 
-fn vote_cell(projects: [Size]) -> Text { projects.sorted().map(project_id).join(",") }
+fn ids_cell(projects: [Size]) -> Text { projects.sorted().map(project_id).join(",") }
 
 fn reason(refusal: Refusal) -> Text {
   match refusal {

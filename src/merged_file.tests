@@ -62,8 +62,29 @@ test "each limit is written under its own key" {
     """)
 }
 
+// Returns the end of META, for a place with twelve projects and a setting named committed.
+fn settings_after_committing(projects: [Size]) -> Text {
+  listed = List.filled_by(12, at => "{at};Obra {at.zero_pad(2)};{20 - at}").join("\n")
+  settings = "budget;100\nmax_sum_cost;50\ncommitted;no\narea;3"
+  city = City([sample_place("Sul", listed, settings: settings)])
+  var slate = Slate(city.listed_costs())
+  for project in projects { slate.commit(project) }
+  file = render(city, slate, city.election(slate, :local).count())
+  expect is_merged(file)
+  file.cut_text("\nPROJECTS\n").0.cut_text("min_length_as_cast;1\n").1 else panic("it's always set")
+}
+
+test "the committed projects' numbers come after the limits, from lowest to highest" {
+  expect settings_after_committing([9, 1, 11])
+    == "max_sum_cost_as_cast;50.00\ncommitted;2,10,12\nSul:committed;no\narea;3"
+}
+
+test "with nothing committed, a place's own setting keeps that key" {
+  expect settings_after_committing([]) == "max_sum_cost_as_cast;50.00\narea;3\ncommitted;no"
+}
+
 test "a ballot's projects are written in the order of their numbers" {
-  expect vote_cell([9, 1, 99]) == "2,10,100"
+  expect ids_cell([9, 1, 99]) == "2,10,100"
 }
 
 test "a spreadsheet won't run a ballot's text" {

@@ -57,6 +57,7 @@ fn without_accents(name: Str) -> Text {
 }
 
 fn describe(award: Award) -> Str {
+  if award.candidate.is_committed { return "committed" }
   if award.is_funded { return "funded" }
   if award.candidate.votes == 0 { "no votes" } else { "too little money left" }
 }
