@@ -170,7 +170,8 @@ fn catalog_option(poll: Poll) -> Str {
 
 // Counts with and without a catalog. The files are named in a random order.
 fn expect_plain_count(drawn: Poll, edit rng: random.Rng) {
-  poll = Poll { ..drawn, has_catalog: each(false, true) }
+  wanted = Poll { ..drawn, has_catalog: each(false, true) }
+  poll = model.within_budget(wanted)
   var sites = poll.sites()
   rng.shuffle(edit sites)
   with_tool(() => {
@@ -182,7 +183,13 @@ fn expect_plain_count(drawn: Poll, edit rng: random.Rng) {
     expect csv.rows(run_command("{files} --listings").stdout, ';') == model.listing_rows(poll)
 
     flag = if poll.citywide_ids { " --citywide-ids" } else { "" }
-    result = run_command("{files} --changes list{flag}{catalog_option(poll)}")
+    options = "{flag}{catalog_option(poll)}"
+    if model.overcommitment(wanted) is some(message) {
+      write_file("costly", model.changes_file(wanted))
+      expect run_command("{files} --changes costly{options}") == failed(1, "costly: {message}")
+    }
+
+    result = run_command("{files} --changes list{options}")
     expect result.exit_code == 0
     expect csv.rows(result.stdout, ';') == model.merged_rows(poll)
     expect result.stderr.starts_with("{model.warnings(poll)}Project ")
@@ -204,7 +211,7 @@ test "a busy election agrees with a plain count" (poll: Poll, seed: u32) with sc
 // Counts the poll with each of its files passed through `rewrite`.
 fn count_rewritten(poll: Poll, rewrite: fn(Str) -> Text) -> CommandResult {
   for site in poll.sites() { write_file(site.name, rewrite(poll.place_file(site))) }
-  write_file("list", rewrite(model.changes_file(poll)))
+  write_file("list", rewrite(model.changes_file(model.within_budget(poll))))
   var rng = random.new(0)
   write_file("catalog", rewrite(model.catalog_file(poll, edit rng)))
   files = poll.sites().map(site => site.name).join(" ")
@@ -232,6 +239,28 @@ test "empty cells and rows never change the count" (poll: Poll, seed: u32) with 
     plain = count_rewritten(busy, file => file)
     padded = count_rewritten(busy, file => disguises.with_empty_cells(file, edit rng))
     expect padded.exit_code == 0 and padded.stderr == plain.stderr
+  })
+}
+
+fn without_commitments(file: Str) -> Text {
+  file.split('\n').filter(line => not line.starts_with("committed;")).join("\n")
+}
+
+// Each standing project's number and votes, and then every row from CHANGES on.
+fn votes_and_ballots(result: CommandResult) -> List<List<Text>> {
+  rows = csv.rows(result.stdout, ';')
+  (some(start), some(end)) =
+    (rows.find(["PROJECTS"]), rows.find(["CHANGES"])) else panic("a count was made")
+  rows[start + 2..end].map(row => row[..1] + row[3..4]).sorted() + rows[end..]
+}
+
+test "committing never changes a ballot's verdict or a project's votes" (poll: Poll, seed: u32)
+    with scenarios {
+  var rng = random.new(seed)
+  busy = poll.with_crowd(edit rng)
+  with_tool(() => {
+    expect votes_and_ballots(count_rewritten(busy, file => file))
+      == votes_and_ballots(count_rewritten(busy, without_commitments))
   })
 }
 

@@ -7,7 +7,17 @@ import ./polls { Poll, Site, Station, Vote, Work, name_of, quoted }
 type Rows = List<List<Text>>
 
 // A project that stands, and the listed ones that it's made of.
-data Group { leader: Work, parts: List<Work>, cost: Int, votes: Int = 0, is_funded: Bool = false }
+data Group {
+  leader: Work,
+  parts: List<Work>,
+  cost: Int,
+  is_committed: Bool = false,
+  votes: Int = 0,
+  is_funded: Bool = false,
+}
+
+// Whether a row of the delegates' list can have this group as its project.
+fn Group.is_open_as(self, work: Work) -> Bool { @leader == work and not @is_committed }
 
 // The groups are from first place to last.
 data Count { groups: List<Group>, counted: Rows, refused: Rows }
@@ -31,16 +41,22 @@ fn decide(poll: Poll) -> (Text, List<Group>) {
   for decision in poll.decisions {
     match decision {
       :withdraw(work) => {
-        _ = groups.remove(groups.find_where(group => group.leader == work) else continue)
+        _ = groups.remove(groups.find_where(group => group.is_open_as(work)) else continue)
         list += "withdrawn;{quoted(name_of(work, false))}\n"
       }
+      :commit(work) => {
+        at = groups.find_where(group => group.is_open_as(work)) else continue
+        groups[at].is_committed = true
+        list += "committed;{quoted(name_of(work, true))}\n"
+      }
       :merge(work, into, cost) => {
-        first = groups.first_where(group => group.leader == work) else continue
+        first = groups.first_where(group => group.is_open_as(work)) else continue
         second = groups.first_where(group => group.leader == into and into != work) else continue
         both = Group {
           leader: into,
           parts: first.parts + second.parts,
           cost: cost else (first.cost + second.cost),
+          is_committed: second.is_committed,
         }
 
         groups = groups.filter(group => group.leader != work and group.leader != into) + [both]
@@ -54,6 +70,28 @@ fn decide(poll: Poll) -> (Text, List<Group>) {
 }
 
 pub fn changes_file(poll: Poll) -> Text { decide(poll).0 }
+
+fn committed_cost(groups: [Group]) -> Int {
+  groups.filter(group => group.is_committed).sum(group => group.cost)
+}
+
+// Returns why there's no count, if the committed projects cost more than the budget.
+pub fn overcommitment(poll: Poll) -> Text? {
+  cost = committed_cost(decide(poll).1)
+  if cost <= poll.budget() { return none }
+  budget = poll.reais(poll.budget(), :grouped)
+  "the committed projects cost {poll.reais(cost, :grouped)}, but the budget is {budget}"
+}
+
+// Takes back the latest commitments until the rest can be paid for.
+pub fn within_budget(take poll: Poll) -> Poll {
+  while overcommitment(poll) is not none {
+    last = poll.decisions.find_last_where(decision => decision is :commit(_))
+    _ = poll.decisions.remove(last else panic("something is committed"))
+  }
+
+  poll
+}
 
 // Returns a catalog that gives each work its true name and cost, with its rows in a random order.
 pub fn catalog_file(poll: Poll, edit rng: random.Rng) -> Text {
@@ -175,13 +213,16 @@ fn ranked_and_funded(take groups: List<Group>, budget: Int) -> List<Group> {
   groups.sort_by(group => group.cost)
   groups.sort_by(group => -group.votes)
 
-  var spent = 0
-  for edit group in groups {
+  var committed = groups.filter(group => group.is_committed)
+  for edit group in committed { group.is_funded = true }
+
+  var others = groups.filter(group => not group.is_committed), spent = committed_cost(groups)
+  for edit group in others {
     group.is_funded = group.votes > 0 and spent + group.cost <= budget
     if group.is_funded { spent += group.cost }
   }
 
-  groups
+  committed + others
 }
 
 fn Count.spent(self) -> Int {
@@ -221,6 +262,10 @@ fn meta_section(poll: Poll, outcome: Count) -> Rows {
   }
 
   if poll.max_cost() is some(most) { rows.push(["max_sum_cost_as_cast", poll.reais(most)]) }
+
+  committed = outcome.groups.filter(group => group.is_committed)
+  ids = committed.map(group => id_of(poll, group.leader)).sorted()
+  if not ids.is_empty() { rows.push(["committed", ids.join(",")]) }
   rows
 }
 

@@ -38,7 +38,7 @@ pub table Scale | cents: Int {
 }
 
 pub type Notation = point | comma | grouped
-pub type Decision = merge(Work, Work, Digit?) | withdraw(Work)
+pub type Decision = merge(Work, Work, Digit?) | withdraw(Work) | commit(Work)
 pub type Mishap = blank_row | open_quote | extra_cell | no_voter_id
 
 pub data Vote { voter: Few, marks: (Work?, Work?, Work?), luck: Digit }
