@@ -48,11 +48,23 @@ awk -F';' '
 sort -o expected expected
 sort found | diff expected -
 
+# Committing 400 projects funds them all within the budget, and leaves every ballot as it was.
+sed -n '/^VOTES$/,$p' merged.csv > ballots
+awk '{ print } END { for (p = 600; p < 1000; p++) print "committed;Obra " p }' changes.csv > ordered.csv
+"$PROGRAM" ./*.pb --changes ordered.csv --out merged.csv 2> summary
+sed -n '/^VOTES$/,$p' merged.csv | cmp ballots -
+awk -F';' '
+  NF == 1 { section = $1; getline; next }
+  section == "META" && $1 == "committed" { listed = split($2, ids, ",") }
+  section == "PROJECTS" && ++rank <= 400 && $2 ~ /^Obra [6-9]..$/ && $5 == 1 { funded++ }
+  section == "PROJECTS" && $5 == 1 { spent += $3 }
+  END { exit !(listed == 400 && funded == 400 && 49899000 < spent && spent <= 50000000) }
+' merged.csv
+
 # A catalog with a row for each of the 100,000 listings renames every project and settles its cost.
 "$PROGRAM" ./*.pb --listings > listings.csv
 awk -F';' -v OFS=';' 'NR > 1 { $3 = "Nova " $5; $4 = "7,50" } { print }' listings.csv > catalog.csv
 sed 's/Obra/Nova Obra/g' changes.csv > renamed.csv
-sed -n '/^VOTES$/,$p' merged.csv > ballots
 "$PROGRAM" ./*.pb --catalog catalog.csv --changes renamed.csv --out merged.csv 2> summary
 sed -n '/^VOTES$/,$p' merged.csv | cmp ballots -
 [ "$(sed -n '/^CATALOG$/,/^VOTES$/p' merged.csv | grep -c '^Escola ')" = 100000 ]
