@@ -9,6 +9,8 @@ type Action = merged | withdrawn | committed
 // Applies the rows from top to bottom. Each may only name projects that still stand, which rules
 // out cycles and contradictions.
 pub fn apply(file: [u8], city: City, edit slate: Slate) {
+  claim if succeeds { slate.cents_committed() <= city.budget.units }
+
   lines = sheet.lines(file)
   rows = Table(lines, ["action", "project", "into", "cost"])
   for line in rows.lines { apply_row(rows.row(line), line, city, edit slate) }
@@ -20,6 +22,8 @@ pub fn apply(file: [u8], city: City, edit slate: Slate) {
 // Committed projects that cost more than the budget can't all be funded, and only the delegates can
 // say what gives way.
 fn check_commitments(slate: Slate, budget: Amount) {
+  claim succeeds == (slate.cents_committed() <= budget.units)
+
   cost = slate.committed_cost()
     else fail Mistake { message: "the committed projects' costs are too large to add" }
   if cost > budget {

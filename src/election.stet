@@ -20,6 +20,14 @@ pub fn Outcome.funded_cost(self) -> Reais {
   @awards.filter(award => award.is_funded).sum(award => award.candidate.cost)
 }
 
+pub spec fn Outcome.funds_all_committed(self, slate: Slate) -> Bool {
+  every project, is_committed in slate.is_committed {
+    if is_committed {
+      @awards.any(award => award.candidate.project == project and award.is_funded)
+    }
+  }
+}
+
 // The number of voters whose ballot chose this project or any of its parts.
 pub spec fn Election.supporters(self, project: Size) -> Int {
   range_list(0, @ballots.size).sum(at => {
@@ -36,6 +44,12 @@ pub fn Election.count(self) -> Outcome {
   claim every at, verdict in result.verdicts {
     if verdict is :refused(reason) {
       reason.is_true_of(@ballots[at], is_entitled(@ballots, at, @limits), @limits, @slate)
+    }
+  }
+
+  claim every at, verdict in result.verdicts {
+    if verdict is :counted(_) and @ballots[at] is :marked(_, choices, _) {
+      not @slate.has_withdrawn_all(choices)
     }
   }
 
@@ -62,10 +76,35 @@ pub fn Election.count(self) -> Outcome {
       and award.candidate.votes == @supporters(award.candidate.project)
   }
 
+  claim if @slate.cents_committed() <= @budget.units { result.funds_all_committed(@slate) }
+
   verdicts = judge_all(@ballots, @limits, @slate)
   votes = tally(verdicts, @slate.costs.size)
   awards = funding.fund(candidates(@slate, votes), @budget)
   Outcome { verdicts, awards }
+}
+
+// Committing projects changes neither which ballots are counted nor any project's votes.
+pub proof fn commitments_change_no_vote(first: Election, second: Election) {
+  require first.ballots == second.ballots and first.limits == second.limits
+  require first.slate.heirs == second.slate.heirs
+  claim if first.count() returns one and second.count() returns other {
+    have_same_votes(one, other)
+  }
+}
+
+spec fn have_same_votes(first: Outcome, second: Outcome) -> Bool {
+  first.verdicts.size == second.verdicts.size
+    and (every at, verdict in first.verdicts {
+      (verdict is :counted(_)) == (second.verdicts[at] is :counted(_))
+    })
+    and every one in first.awards {
+      every other in second.awards {
+        if one.candidate.project == other.candidate.project {
+          one.candidate.votes == other.candidate.votes
+        }
+      }
+    }
 }
 
 fn tally(verdicts: [Verdict], project_count: Size) -> List<Size> {
@@ -95,6 +134,8 @@ fn candidates(slate: Slate, votes: [Size]) -> List<Candidate> {
       and slate.costs.get(entry.project) == entry.cost
       and slate.is_committed.get(entry.project) == entry.is_committed
   }
+
+  claim funding.cents_committed(result) == slate.cents_committed()
 
   var standing = List<Candidate>()
   for project, cost in slate.costs {

@@ -8,6 +8,10 @@ pub spec fn cents_spent(awards: [Award]) -> Int {
   awards.sum(award => if award.is_funded { award.candidate.cost.units } else { 0 })
 }
 
+pub spec fn cents_committed(candidates: [Candidate]) -> Int {
+  candidates.sum(candidate => if candidate.is_committed { candidate.cost.units } else { 0 })
+}
+
 // A committed project wins, then more votes, then the lower cost, and then the lower number.
 pub spec fn outranks(a: Candidate, b: Candidate) -> Bool {
   if a.is_committed != b.is_committed { return a.is_committed }
@@ -47,6 +51,13 @@ pub fn fund(candidates: [Candidate], budget: Amount) -> List<Award> {
     }
   }
 
+  // If the budget can pay for the committed projects, no vote can take their money.
+  claim if cents_committed(candidates) <= budget.units {
+    every award in result {
+      if award.candidate.is_committed { award.is_funded }
+    }
+  }
+
   ranked = candidates.sorted_by(entry => {
     (not entry.is_committed, -entry.votes, entry.cost.units, entry.project)
   })
@@ -54,6 +65,17 @@ pub fn fund(candidates: [Candidate], budget: Amount) -> List<Award> {
   var awards = List<Award>(), left = budget
   for at, candidate in ranked {
     invariant awards.map(award => award.candidate) == ranked[..at]
+    invariant if at < ranked.size and ranked[at].is_committed {
+      cents_spent(awards) <= cents_committed(ranked[..at])
+    }
+
+    invariant if cents_committed(ranked) <= budget.units {
+      every award in awards {
+        if award.candidate.is_committed { award.is_funded }
+      }
+    }
+
+    prove cents_committed(ranked[..at + 1]) <= cents_committed(ranked)
 
     is_funded = (candidate.is_committed or candidate.votes > 0) and candidate.cost <= left
     if is_funded { left -= candidate.cost }

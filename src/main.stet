@@ -98,6 +98,9 @@ fn run(options: Options) {
     }
   }
 
+  // Whenever a count is written, every committed project is funded.
+  claim before merged_file.render(_, changed, count) { count.funds_all_committed(changed) }
+
   if options.listings { return print_listings(options.files) }
   if options.out is some(out) { check_out(out, options) }
 

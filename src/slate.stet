@@ -68,8 +68,17 @@ pub fn Slate.commit(edit self, project: Size) {
   @is_committed[project] = true
 }
 
+pub spec fn Slate.cents_committed(self) -> Int {
+  range_list(0, @costs.size).sum(at => if @is_committed[at] { @costs[at].units } else { 0 })
+}
+
 // Returns what the committed projects cost together, or none if that's too large for an amount.
 pub fn Slate.committed_cost(self) -> Amount? {
+  claim match result {
+    some(cost) => cost.units == @cents_committed()
+    none => @cents_committed() > Int.max_value()
+  }
+
   var total: Amount = 0
   for project, cost in @costs {
     if @is_committed[project] { total = try total.checked_add(cost) }
