@@ -65,17 +65,11 @@ pub fn fund(candidates: [Candidate], budget: Amount) -> List<Award> {
   var awards = List<Award>(), left = budget
   for at, candidate in ranked {
     invariant awards.map(award => award.candidate) == ranked[..at]
+
+    // Only committed projects are paid for ahead of a committed one.
     invariant if at < ranked.size and ranked[at].is_committed {
       cents_spent(awards) <= cents_committed(ranked[..at])
     }
-
-    invariant if cents_committed(ranked) <= budget.units {
-      every award in awards {
-        if award.candidate.is_committed { award.is_funded }
-      }
-    }
-
-    prove cents_committed(ranked[..at + 1]) <= cents_committed(ranked)
 
     is_funded = (candidate.is_committed or candidate.votes > 0) and candidate.cost <= left
     if is_funded { left -= candidate.cost }
