@@ -104,15 +104,24 @@ It names projects, and is applied from top to bottom.
 
 `cost` is what the two cost together. If it's empty, their costs are added.
 
+A project that has to be built however the vote goes can be committed, with `into` and `cost` empty:
+
+    committed;Creche do Morro Alto
+
+A later row may merge another project into it, and it stays committed at its new cost. No later row may
+commit it again, withdraw it or merge it into another. **If the committed projects cost more than the
+budget** once the whole list is applied, no count is made, and the exit code is 1.
+
 ## The count
 Each ballot is checked against the limits as it was cast, and then its votes are carried across the
-changes. Projects are funded in order of votes, and one that doesn't fit in what's left is passed
-over. A tie goes to the cheaper project, and then by name. [NOTES.md](NOTES.md) has the finer rules.
+changes. Committed projects are paid for first, whatever their votes, and the summary gives their result
+as `committed`. The others are funded in order of votes, and one that doesn't fit in what's left is
+passed over. A tie goes to the cheaper project, and then by name. [NOTES.md](NOTES.md) has the finer rules.
 
 | Section of the merged file | What it lists |
 |-|-|
-| `META` | The settings and totals. |
-| `PROJECTS` | The projects that stand, with citywide numbers, from first to last. `selected` is 1 if funded. |
+| `META` | The settings and totals. If any projects are committed, `committed` has their numbers. |
+| `PROJECTS` | The projects that stand, with citywide numbers, from first to last, so the committed ones lead. `selected` is 1 if funded. |
 | `CHANGES` | The other projects, and where their votes went. |
 | `CATALOG` | Only with `--catalog`: each listing whose own name or cost isn't its project's, before the delegates' changes. `counted_as` is that project's number. |
 | `VOTES` | Each counted ballot, in citywide numbers, with the place and line that it came from. |
@@ -131,8 +140,11 @@ Each stage is proved for any input, whenever it finishes. That it never crashes 
   marked as unreadable, as having no voter, or as having a number that its place doesn't list.
 - Once the sections are found, reading the ballots stops just if a row is recognized as starting
   another section. An unreadable ballot doesn't hold up the rest.
-- A row of the delegates' list that's accepted merges or withdraws just the project that it names,
-  with its parts. A merged project costs what the row says, or else the sum of the two.
+- A row of the delegates' list that's accepted merges, withdraws or commits just the project that it
+  names, with its parts. A merged project costs what the row says, or else the sum of the two.
+- A committed project stays committed. No row that's accepted commits it again, withdraws it or merges
+  it into another.
+- Once its rows are applied, the list is accepted just if its committed projects fit in the budget.
 - Once its listing is found, a row of the catalog that's accepted renames just that listing, and
   settles the cost of just the project that it ends up in. No row changes a cost that's settled.
 
@@ -150,8 +162,11 @@ Each stage is proved for any input, whenever it finishes. That it never crashes 
 
 **Counting**
 - The funded projects never cost more than the budget.
-- Projects are taken in order of votes, and each is funded just if it has a vote and fits in what's
-  left. What remains at the end couldn't pay for any unfunded project that has votes.
+- Committed projects are taken first, and then the others, each in order of votes. Each is funded just if
+  it's committed or has a vote, and fits in what's left. What remains at the end couldn't pay for any
+  unfunded project that has votes.
+- Two counts that differ only in what's committed count the same ballots, and give each project the same
+  votes.
 - A voter's first ballot within the limits gives exactly one vote to each standing project that it
   chose, or chose any part of. No other ballot gives any.
 - A project that was withdrawn, or merged into another, gets no votes and no money of its own.
@@ -161,7 +176,7 @@ Each stage is proved for any input, whenever it finishes. That it never crashes 
 
 **Writing**
 - The count that's handed on to be written is within the city's budget, and has only projects that
-  stand, at their costs.
+  stand, at their costs. Every committed project is funded in it, even with no votes.
 - Each ballot gets one row, among the counted or the refused, with its own place, line, voter and
   verdict. A refused one also has its row as it was sent.
 - Each standing project gets one row, with its own number, name, cost, votes and result.
@@ -183,6 +198,7 @@ Each stage is proved for any input, whenever it finishes. That it never crashes 
 - Finding the listing that a catalog's row is about, refusing a second row for it, and that the rows'
   order doesn't matter. So is that `CATALOG` has no other listings, and the order of its rows.
 - All that `--listings` prints.
+- That a list that commits nothing gives the same merged file as before.
 - Which reason a ballot gets when several are true, and the words for each.
 - Putting the rows under their headings as text, the `vote` and `listed_as` cells, the merged file's
   `META` and `CHANGES`, carried settings and columns, escaping formulas, and the summary with
@@ -191,11 +207,12 @@ Each stage is proved for any input, whenever it finishes. That it never crashes 
 The tests compare every cell of the merged file and of `--listings` with a separate, plain count of
 generated elections, each with and without a catalog that puts wrong names and costs right.
 Those have one to four places, in any order, with different projects, numbers and spellings, amounts
-from cents to millions, all four limits, and damaged rows. Invisible characters and empty cells are
-scattered through them too, and mustn't change the count. Carried settings and columns, formulas and
-mistyped rows have examples instead. The tests also check that a crash leaves either the old merged
-file or the new one. They count 20,000 polling places, and half a million ballots, which takes about
-a second and 300 MB, or two seconds and 360 MB with a catalog of 100,000 rows.
+from cents to millions, all four limits, damaged rows, and commitments within the budget and beyond it.
+Invisible characters and empty cells are scattered through them too, and mustn't change the count.
+Carried settings and columns, formulas and mistyped rows have examples instead. The tests also check
+that a crash leaves either the old merged file or the new one. They count 20,000 polling places, and
+half a million ballots, which takes about a second and 300 MB, or two seconds and 360 MB with a catalog
+of 100,000 rows.
 
 **Checked at run time.** A stage checks that what it's handed fits together, such as that each choice
 is a listed project and that there's a verdict for each ballot. If a bug broke that, the run would
