@@ -144,7 +144,7 @@ Each stage is proved for any input, whenever it finishes. That it never crashes 
   names, with its parts. A merged project costs what the row says, or else the sum of the two.
 - A committed project stays committed. No row that's accepted commits it again, withdraws it or merges
   it into another.
-- Once its rows are applied, the list is accepted just if its committed projects fit in the budget.
+- In a list that's accepted, the committed projects cost no more than the budget.
 - Once its listing is found, a row of the catalog that's accepted renames just that listing, and
   settles the cost of just the project that it ends up in. No row changes a cost that's settled.
 
