@@ -130,7 +130,9 @@ passed over. A tie goes to the cheaper project, and then by name. [NOTES.md](NOT
 In a spreadsheet, import the `vote` column as text, or `2,10` may become a number.
 
 ## What's proved, and what's tested
-Each stage is proved for any input, whenever it finishes. That it never crashes is only tested.
+These rules are proved for any input, one stage at a time. The proofs don't rule out a crash, and they
+rely on some jobs that are only tested, which are listed at the end. A listing is a project as one
+polling place lists it.
 
 **Reading**
 - No row of a place's file is lost. Each one that isn't blank is a heading or is in a section.
@@ -138,35 +140,36 @@ Each stage is proved for any input, whenever it finishes. That it never crashes 
 - Each row of `PROJECTS` becomes one project, with that row's number, name and cost.
 - Each row of `VOTES` becomes one ballot, with that row's line, voter and project numbers, or else
   marked as unreadable, as having no voter, or as having a number that its place doesn't list.
-- Once the sections are found, reading the ballots stops just if a row is recognized as starting
-  another section. An unreadable ballot doesn't hold up the rest.
-- A row of the delegates' list that's accepted merges, withdraws or commits just the project that it
-  names, with its parts. A merged project costs what the row says, or else the sum of the two.
-- A committed project stays committed. No row that's accepted commits it again, withdraws it or merges
-  it into another.
-- In a list that's accepted, the committed projects cost no more than the budget.
-- Once its listing is found, a row of the catalog that's accepted renames just that listing, and
-  settles the cost of just the project that it ends up in. No row changes a cost that's settled.
+- A ballot's row that's recognized as starting another section stops the run. An unreadable one
+  doesn't hold up the rest.
+- A row of the delegates' list merges, withdraws or commits only the project that it names, with any
+  that were merged into that. A merged project costs what the row says, or else the sum of the two.
+- A committed project stays committed. No later row can commit it again, withdraw it or merge it into
+  another.
+- The list is refused if its committed projects cost more than the budget.
+- A row of the catalog renames only its own listing, and settles the cost of only that listing's
+  project. No row changes a cost that's settled.
 
 **Combining**
-- The files are combined just if no two name the same place, and all agree on the budget, the limits
-  and each cost that isn't settled. With a catalog, no place may end up with one name twice, either.
-- There's one citywide project for each resulting name. Places and projects are in alphabetical order.
+- The files are refused if two name the same place, or differ on the budget, a limit or a cost that
+  isn't settled. With a catalog, they're also refused if a place ends up with one name twice. Otherwise
+  they're combined.
+- There's one citywide project for each name, after the catalog's renaming. Places and projects are in
+  alphabetical order.
 - Each ballot reaches the count once, in order of place and row, with its own voter. Each of its
   choices becomes the citywide project with the name and cost that its place listed, or that the
   catalog gave instead.
-- Whatever a catalog says, a ballot is within the limits just if it is by its own place's numbers and
-  costs.
+- A catalog never changes whether a ballot is within the limits. That goes by its own place's numbers
+  and costs.
 - Each listing whose project has another name or cost is kept for `CATALOG`, with that project. Without
   a catalog, there's no such listing.
 
 **Counting**
 - The funded projects never cost more than the budget.
-- Committed projects are taken first, and then the others, each in order of votes. Each is funded just if
-  it's committed or has a vote, and fits in what's left. What remains at the end couldn't pay for any
-  unfunded project that has votes.
-- Two counts that differ only in what's committed count the same ballots, and give each project the same
-  votes.
+- Committed projects are taken first, and then the others, each group in order of votes. A project is
+  funded if it's committed or has a vote, and fits in what's left. No other is. What remains at the end
+  couldn't pay for any unfunded project that has votes.
+- Committing a project changes neither which ballots are counted nor any project's votes.
 - A voter's first ballot within the limits gives exactly one vote to each standing project that it
   chose, or chose any part of. No other ballot gives any.
 - A project that was withdrawn, or merged into another, gets no votes and no money of its own.
@@ -175,8 +178,8 @@ Each stage is proved for any input, whenever it finishes. That it never crashes 
 - No `voter_id` is counted twice at one place, or with `--citywide-ids`, in the whole city.
 
 **Writing**
-- The count that's handed on to be written is within the city's budget, and has only projects that
-  stand, at their costs. Every committed project is funded in it, even with no votes.
+- Every count that's written is within the city's budget, ranks only projects that stand, and funds
+  every committed project, even one with no votes.
 - Each ballot gets one row, among the counted or the refused, with its own place, line, voter and
   verdict. A refused one also has its row as it was sent.
 - Each standing project gets one row, with its own number, name, cost, votes and result.
@@ -184,19 +187,25 @@ Each stage is proved for any input, whenever it finishes. That it never crashes 
   and its project's number.
 - Each input is checked not to be `--out` before it's read. Nothing is saved once a file has been
   found to be unreadable or to have a mistake.
-- Nothing is saved until `--out` has been checked. Unless it names a standard stream, a regular file
-  that isn't empty passes only by being recognized as a merged file. The program has no other way to
-  read or save a file.
+- Nothing is saved until `--out` has been checked. An existing file passes only if it's empty or is
+  recognized as a merged file. Devices, pipes and names such as `/dev/stdout` are exempt. The program
+  has no other way to read or save a file.
 
 **Where the proofs stop.** These are only tested:
 - Recognizing a heading or a repeated header, splitting a row into cells, finding a column, and
-  reading amounts and `META`. So is that a well-formed file or list is accepted.
+  reading amounts and `META`.
+- That a well-formed file, list or ballot's row is accepted. The proofs would allow a good ballot to be
+  refused as unreadable.
+- That a file is refused if it doesn't match its `num_votes` or `num_projects`.
 - Telling a merged file from any other, and that `--out` accepts what it should.
 - Which spellings are the same name or `voter_id`, and which letter an accented one sorts with.
-- That every row of the delegates' list and of the catalog is applied, and that the command hands each
-  stage's result to the next.
+- That every row of the delegates' list and of the catalog is applied.
+- That the command passes on `--citywide-ids`, and hands each stage's result to the next. That includes
+  the projects' costs: the budget rules are proved for the costs that the count is given, and it's only
+  tested that those come from the files.
 - Finding the listing that a catalog's row is about, refusing a second row for it, and that the rows'
-  order doesn't matter. So is that `CATALOG` has no other listings, and the order of its rows.
+  order doesn't matter.
+- That `CATALOG` has only the listings that were changed, and the order of its rows.
 - All that `--listings` prints.
 - That a list that commits nothing gives the same merged file as before.
 - Which reason a ballot gets when several are true, and the words for each.
