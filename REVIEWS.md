@@ -75,3 +75,61 @@ job as only tested.
 - `--citywide-ids` does the opposite.
 - A ballot's row that fills every column is refused as unreadable.
 - A file with fewer rows than its `num_votes` is accepted.
+
+## 2027-01-08, second review, at 9e11d2c
+Two small bugs. None was found in the votes or the money. The code is as it was in the review above,
+so that review's bug and gaps still stand. What's called proved wasn't checked again.
+
+### What I tried
+All of it was on the built program, in places that the review above doesn't mention.
+- 4,000 generated cities with carried settings and columns, clashing column names, row numbers, shuffled
+  sections and columns, and cells full of quotes, separators and formula signs. Another CSV reader found
+  every value in its right row and column. Each city's `--listings`, with the costs filled in, worked as
+  a catalog.
+- Accented keys and headers, empty settings, remarks in `META`, stray quotes, a list and a catalog with
+  only CRs, UTF-16, and ids and votes as a spreadsheet may mangle them.
+- Closed and full standard streams, a limit on file size, a named pipe, a private or hard-linked `--out`,
+  the longest file name, and mistyped options. A failed save left the old merged file whole.
+- README.md's first two commands in a fresh clone, which gave example/merged.csv exactly.
+- Odd sizes, on the release build: 2,000 columns, 16,384 empty ones, ballots of 5,000 choices, rows with
+  300,000 quotes or accents, and half a million quoted ballots. None took over 2 s. The worst was 2,000
+  places that each have a column of their own: 1.6 MB of files gave a 400 MB merged file, in 3 s.
+
+The cases below change the same `centro.pb` as above. Sul is a copy of it with `subunit;Sul`.
+
+### Bugs
+**1. An empty setting stops the count if its key starts like `num_votes`.**
+- Input: add `num_votes;1` and `num_votes_online;` to `META`, as a place with no online votes might.
+- Right answer: the count is made, and Creche is funded. It's another setting, and not `num_votes` with
+  the wrong punctuation. `num_votes_online;0` is carried, and an empty `max_length;` is accepted.
+- What it did: it exited with 1 and said `line 6: write this setting as num_votes;VALUE`. Doing so gives
+  `num_votes is set twice`. `vote_type_notes;` stops the run too.
+
+**2. A carried name with accented capitals is garbled, and its column is split in two.**
+- Input: Centro has `REGIÃO;Norte` in `META`, and `voter_id;vote;SEÇÃO` / `1;1;12`. Sul has `Região;Norte`,
+  and `voter_id;vote;Seção` / `1;1;13`.
+- Right answer: one setting `região;Norte`, and one column `seção` with 12 and 13. The same files without
+  the accents give one `regiao` and one `secao`, and no owner would want the spelling `seÇÃo`.
+- What it did: it exited with 0, and wrote `Centro:regiÃo;Norte`, `Sul:região;Norte`, and two half-empty
+  columns, `seÇÃo` and `seção`. Centro alone gives `seÇÃo` too.
+
+### Gaps for the owner to decide
+No written rule is plainly broken, but these could hurt. Each exits with 0. The worst are first.
+1. **A file from another year or city is counted,** if its budget, limits and costs agree. Centro has
+   `instance;2027` and `unit;Vila Aurora`. Sul has `instance;2026`, `unit;Outra` and `1;2` / `2;2`. Ponte
+   is funded. The merged `META` shows the difference, but the summary doesn't.
+2. **A place can lose most or all of its ballots, and the summary doesn't name it.** Sul lists `01` and
+   `02`, but its ballots are `1;2` / `2;2`. Both are refused, and Creche is funded. Or a spreadsheet saves
+   three voters' 12-digit ids as `1,23457E+11`, and two are refused because they "had already voted".
+   `REFUSED` lists them, but the summary has only the city's total.
+3. **A name that's copied from `--listings` can split a project's votes.** Centro lists `+Saúde` and Sul
+   lists `+Saude`, with two votes each, and Ponte has three. `--listings` prints `'+Saúde`. Copy that into
+   Sul's `name`, and `'+Saúde` becomes a project of its own, with no `Same project?` line. Ponte is funded
+   instead of `+Saúde`. A catalog may keep the `'` before a place or a number, but not before a name.
+4. **A row of `META` with no value vanishes.** The remark `Urna violada às 15h` is in neither output. Nor is
+   `max_choices: 1`, and `1;1,2` is counted, though `max_choices;1` stops the run. In a `META` with row
+   numbers, a row `max_length;1` that's added without one vanishes too, and the limit goes unchecked.
+5. **Ballots below `META` become settings.** Move `META` to the end, and append the late ballots `2;2` /
+   `3;2`. They're neither counted nor refused, but are written in the merged `META`, and Creche is funded.
+6. **Zero bytes can be counted as a ballot.** With `min_length;0` and `num_votes;2`, a second ballot that
+   a damaged disk has turned into zero bytes is counted as blank, so `num_votes` still matches.
