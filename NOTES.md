@@ -1,9 +1,7 @@
 # Notes
 
 ## Open questions about the spec
-- What should happen if the committed projects alone cost more than the budget? They can't all be
-  funded without breaking rule 1. For now no count is made: the run exits with 1, and gives the list's
-  name, their cost and the budget.
+None.
 
 ## Rules that must always hold
 1. The funded projects never cost more than the budget, even by a cent.
@@ -66,7 +64,8 @@
   stored apart from its letter is joined to it. A refused ballot's `as_sent` is left as it was.
 - A project with no votes isn't funded, unless it's committed.
 - The committed projects have to fit in the budget at the costs that the whole list leaves them. So
-  they may be over it partway down, if a later merge brings them back within it.
+  they may be over it partway down, if a later merge brings them back within it. If they're still over
+  it, the run stops with the list's name, their cost and the budget, and nothing is saved.
 - A committed project can't be merged into another, even if that one is committed too.
 - A place's own setting named `committed` is carried like any other. Its key is taken only in a count
   that has committed projects.
