@@ -979,3 +979,35 @@ test "no count is made if the committed projects cost more than the budget" with
     expect read_file("out") == earlier
   })
 }
+
+fn with_noted_votes(votes: Str) -> Text {
+  place_file("Centro", two_projects, votes).replace("voter_id;vote", "voter_id;vote;obs")
+}
+
+const open_quote = "a quote isn't closed, so close the quote or put the cell on one line"
+
+test "a ballot's note that runs over several lines stops the run" with scenarios {
+  with_tool(() => {
+    write_file("centro.pb", with_noted_votes("1;1\n2;1;\"veja:\n901;2\n902;2\nfim\"\n"))
+    expect run_command("centro.pb{each("", " --out out", " --listings")}")
+      == failed(1, "centro.pb, line 12: {open_quote}")
+    expect read_file("out") == earlier
+  })
+}
+
+test "a quote that opens no cell, or is closed on its line, doesn't stop the run" with scenarios {
+  with_tool(() => {
+    write_file("centro.pb", with_noted_votes("1;1;tubo de 2\"\n2;1;\"veja: 901;2\"\n3;2;a;b\n"))
+    result = run_command("centro.pb")
+    expect result.exit_code == 0 and result.stdout.ends_with("""
+      VOTES
+      polling_place;line;voter_id;vote;obs
+      Centro;11;1;1;"tubo de 2\"""
+      Centro;12;2;1;"veja: 901;2"
+      REFUSED
+      polling_place;line;voter_id;reason;as_sent
+      Centro;13;;its row can't be read: it has more cells than the header;"3;2;a;b"
+
+      """)
+  })
+}
