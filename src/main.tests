@@ -1011,3 +1011,44 @@ test "a quote that opens no cell, or is closed on its line, doesn't stop the run
       """)
   })
 }
+
+// Cells that end on their own line, though some make their row unreadable.
+const whole_cells: [Str] = ["", " ", "7", "2\"", "\"\"", " \"a;b\" ", "\"a\" b", "\"a;\"b", "a\rb"]
+
+// What a line of a note may say. Some look like a blank row, a ballot, a heading or a header.
+const note_lines: [Str] = ["", ";", "veja:", "diz \"sim\"", "901;1", "meta", "FIM", "voter_id;vote"]
+
+// Returns a cell with line breaks, as a spreadsheet saves it.
+fn long_note(edit rng: random.Rng) -> Text {
+  lines = List.filled_by(2 + rng.below(3), _ => note_lines[rng.below(note_lines.size)])
+  "\"{lines.join("\n").replace("\"", "\"\"")}\""
+}
+
+test "wherever a cell with line breaks starts, in any input, the run stops there" (
+  poll: Poll,
+  seed: u32,
+) with scenarios {
+  var rng = random.new(seed)
+  inputs: List<(Text, Text)> = [
+    ("sent", Poll { ..poll, has_catalog: false }.place_file(poll.sites()[0])),
+    ("list", "action;project;into;cost;obs\n"),
+    ("catalog", "polling_place;project_id;name;cost;obs\n"),
+  ]
+  with_tool(() => {
+    for (name, file) in inputs { write_file(name, file) }
+    for (name, file) in inputs {
+      var rows = file.lines().map(row => Text(row))
+      at = rng.below(rows.size)
+      cells = List.filled_by(rng.below(3), _ => "{whole_cells[rng.below(whole_cells.size)]};")
+      row = "{cells.join("")}{long_note(edit rng)}"
+      if rng.chance(0.5) { rows.insert(at, row) } else { rows[at] += ";{row}" }
+
+      write_file(name, disguises.with_unseen(rows.join("\n"), edit rng))
+      expect run_command("sent --changes list --catalog catalog --out out")
+        == failed(1, "{name}, line {at + 1}: {open_quote}")
+      write_file(name, file)
+    }
+
+    expect read_file("out") == earlier
+  })
+}

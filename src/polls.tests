@@ -39,7 +39,7 @@ pub table Scale | cents: Int {
 
 pub type Notation = point | comma | grouped
 pub type Decision = merge(Work, Work, Digit?) | withdraw(Work) | commit(Work)
-pub type Mishap = blank_row | open_quote | extra_cell | no_voter_id
+pub type Mishap = blank_row | stray_quote | extra_cell | no_voter_id
 
 pub data Vote { voter: Few, marks: (Work?, Work?, Work?), luck: Digit }
 
@@ -119,7 +119,7 @@ pub fn Station.row_of(self, vote: Vote) -> Text {
   match vote.mishap() {
     none => "{vote.voter_id()};{numbers}"
     some(:blank_row) => " ;"
-    some(:open_quote) => "{vote.voter_id()};\"{numbers}"
+    some(:stray_quote) => "{vote.voter_id()};\"\"\"\"x{numbers}"
     some(:extra_cell) => "{vote.voter_id()};{numbers};1"
     some(:no_voter_id) => ";{numbers},"
   }
