@@ -24,6 +24,7 @@ None.
 13. Whenever a count is made, every committed project is funded, even with no votes.
 14. Committing a project never changes whether my ballot is counted, or any project's votes.
 15. A list that commits nothing gives the same merged file as it did before projects could be committed.
+16. No line within a quoted cell is ever counted as a ballot.
 
 ## Other rules
 - Files follow Pabulib's .pb layout, with approval ballots only.
@@ -51,6 +52,8 @@ None.
   stops and gives its line.
 - A ballot is refused whole if its row can't be read, has no voter id, repeats a project or has a
   number that its place doesn't list. Any other mistake in a file stops the run, and nothing is saved.
+- An open quote stops the run on any line of any input, even one that's otherwise blank, a heading or
+  unreadable. It's reported ahead of any mistake in that file's rows.
 - A CR alone doesn't end a row. Ballots that are joined by one are refused together, as one row.
 - A ballot is refused if all of its projects were withdrawn. A blank one counts if `min_length` is 0.
 - A voter's first ballot within the limits is their only one. With `--citywide-ids`, "first" goes by
@@ -80,7 +83,8 @@ None.
 - A row can't be read if it has more cells than its header, or a filled cell under an unnamed column
   between named ones. If both are true, the first is the reason given. Unnamed columns before the first
   named one, such as row numbers, are ignored.
-- A row of only semicolons, quotes and spaces is skipped. A row may leave off empty cells at its end.
+- A row of only semicolons, quotes and spaces is skipped, unless it leaves a quote open. A row may leave
+  off empty cells at its end.
 - Other settings and named columns are carried into the merged file, except for a place's own `votes`,
   `score` and `selected`. A setting that the places don't all share, or whose key is taken, becomes
   `PLACE:key`. A key or a column whose name is still taken gets `local_` before it.

@@ -59,6 +59,11 @@ Even with `num_votes`, a cut within the last row can go unnoticed.
 
 Amounts can be written as `1234.50`, `1234,50` or `R$ 1.234,50`.
 
+**A cell can't have a line break,** since that can't be told from a stray quote. A row that leaves a
+quote open stops the run, even a ballot's, and the message gives its file and line. Close the quote, or
+put the cell on one line. A quote within an unquoted cell, as in `tubo de 2"`, opens nothing. The same
+goes for the catalog and the delegates' list.
+
 **A section of a place's own, such as annulled ballots, stops the run.** It's noticed at the first row
 below the header of `VOTES` that repeats that header, in any case, or has only its first cell filled,
 with a letter but no digit and no lower-case letter, as in `ANULADOS`. So a blank ballot from `ANA`
@@ -135,13 +140,14 @@ rely on some jobs that are only tested, which are listed at the end. A listing i
 polling place lists it.
 
 **Reading**
+- A file is refused if any of its lines is found to leave a quote open.
 - No row of a place's file is lost. Each one that isn't blank is a heading or is in a section.
 - In a row that's read, each filled cell is under a named column, or comes before the first of them.
 - Each row of `PROJECTS` becomes one project, with that row's number, name and cost.
 - Each row of `VOTES` becomes one ballot, with that row's line, voter and project numbers, or else
   marked as unreadable, as having no voter, or as having a number that its place doesn't list.
 - A ballot's row that's recognized as starting another section stops the run. An unreadable one
-  doesn't hold up the rest.
+  with no open quote doesn't hold up the rest.
 - A row of the delegates' list merges, withdraws or commits only the project that it names, with any
   that were merged into that. A merged project costs what the row says, or else the sum of the two.
 - A committed project stays committed. No later row can commit it again, withdraw it or merge it into
@@ -192,8 +198,8 @@ polling place lists it.
   has no other way to read or save a file.
 
 **Where the proofs stop.** These are only tested:
-- Recognizing a heading or a repeated header, splitting a row into cells, finding a column, and
-  reading amounts and `META`.
+- Recognizing an open quote, a heading or a repeated header, splitting a row into cells, finding a
+  column, and reading amounts and `META`.
 - That a well-formed file, list or ballot's row is accepted. The proofs would allow a good ballot to be
   refused as unreadable.
 - That a file is refused if it doesn't match its `num_votes` or `num_projects`.

@@ -215,6 +215,9 @@ test "every setting is kept under a key of its own, whatever the names" {
 test "a merged file is recognized, whatever the places sent" (odd: Text) {
   text = each(odd.replace("\n", ""), ",=1-1", "a\rb", "\"", ";", "\u{0}", "REFUSED")
 
+  // An open quote would stop the run.
+  closing = if sheet.leaves_quote_open("ana;{text}") { "\"" } else { "" }
+
   // The x at each end keeps it from being empty, or a key or a column that has a meaning.
   cell = "\"x{text.replace("\"", "\"\"")}x\""
   sent = place.parse("""
@@ -229,7 +232,7 @@ test "a merged file is recognized, whatever the places sent" (odd: Text) {
     VOTES
     voter_id;vote;{cell}
     {cell};1;{cell}
-    ana;{text}
+    ana;{text}{closing}
     """)
   city = City([sent])
   slate = Slate(city.listed_costs())

@@ -33,6 +33,9 @@ const vote_columns: [Str] = ["voter_id", "vote"]
 const result_columns: [Str] = ["votes", "score", "selected"]
 
 pub fn parse(file: [u8], names: Names = :distinct) -> Place {
+  // No line within a quoted cell is taken for a row.
+  claim if succeeds { sheet.has_whole_rows(file) }
+
   // Each row below the header of PROJECTS is one listing, with a number of its own.
   claim if succeeds {
     sheet.lines(file) returns all

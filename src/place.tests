@@ -35,13 +35,18 @@ test "spaces and spare commas in a vote don't matter" {
 }
 
 test "a damaged row spoils only its own ballot" {
-  expect marks_of("a;\"7\nb;7;3\n;7\nd;7,1\ne;\"3\"") == [
-    :spoiled(:unreadable("a quote isn't closed")),
+  expect marks_of("a;\"7;\"3\nb;7;3\n;7\nd;7,1\ne;\"3\"") == [
+    :spoiled(:unreadable("there's text after a cell's closing quote")),
     :spoiled(:unreadable("it has more cells than the header")),
     :spoiled(:no_voter_id),
     :spoiled(:unknown_project("1")),
     :choices([1]),
   ]
+}
+
+test "a row that leaves a quote open stops the run, even if it's damaged or looks blank" {
+  row = each("b;\"7", "b;\"7\"\"", "b;7;3; \"x", "b;\"7;\"3;\"x", "b\r;\"x", ";;\"", "\"")
+  expect marks_of("a;7\n{row}\n901;3{each("", "\n\"")}") fails Mistake { line: some(13), .. }
 }
 
 test "a project that can't be told apart or priced is a mistake" {

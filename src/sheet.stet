@@ -1,5 +1,5 @@
-// Splits a semicolon-delimited file into sections, tables and cells. A row is always one line, so
-// that a stray quote can't swallow the ballots after it.
+// Splits a semicolon-delimited file into sections, tables and cells. A row is always one line. A
+// cell with line breaks can't be told from a stray quote, so a file that has either is refused.
 import csv
 import unicode
 import ./money { Amount }
@@ -33,9 +33,38 @@ fn visible(text: Str) -> Text {
   unicode.split_where(text, is_invisible).join("")
 }
 
+// How far a cell has been read. Only a quote at its start, after any blanks, opens it.
+type CellState = at_start | unquoted | quoted | after_quote
+
+table advance(state: CellState, character: Char) -> CellState {
+  :quoted      | '"'         => :after_quote
+  :quoted      | _           => :quoted
+  :at_start    | '"'         => :quoted
+  :after_quote | '"'         => :quoted
+  :at_start    | ' ' or '\t' => :at_start
+  _            | ';'         => :at_start
+  _            | _           => :unquoted
+}
+
+// The csv reader can't answer this, since it gives up at a row's first fault.
+pub fn leaves_quote_open(text: Str) -> Bool {
+  if not text.has('"') { return false }
+  var state = CellState.at_start
+  for character in text.chars {
+    if not is_invisible(character) { state = advance(state, character) }
+  }
+
+  state is :quoted
+}
+
+// Whether each line is a whole row, so that none is within a quoted cell.
+pub spec fn has_whole_rows(file: [u8]) -> Bool {
+  file.utf8() is some(whole) and every text in whole.lines() { not leaves_quote_open(text) }
+}
+
 // Returns the lines that aren't blank.
 pub fn lines(file: [u8]) -> List<Line> {
-  claim succeeds == (file.utf8() is not none)
+  claim succeeds == has_whole_rows(file)
   claim if succeeds and file.utf8() is some(whole) {
     every line in result {
       whole.lines().get(line.number - 1) == line.text and not is_blank(line.text)
@@ -54,6 +83,12 @@ pub fn lines(file: [u8]) -> List<Line> {
   contents = file.utf8() else fail Mistake { message: "it isn't UTF-8, so save it as CSV UTF-8" }
   var filled = List<Line>()
   for at, text in contents.lines() {
+    // Even a row that looks blank, or is a heading, can open a quote.
+    if leaves_quote_open(text) {
+      message = "a quote isn't closed, so close the quote or put the cell on one line"
+      fail Mistake { line: at + 1, message }
+    }
+
     if not text.chars.all(is_padding) { filled.push(Line { number: at + 1, text }) }
   }
 

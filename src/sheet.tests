@@ -68,3 +68,19 @@ test "a row is read just if each filled cell has a name, or comes before all of 
     }
   }
 }
+
+type Piece = Int where 0 <= it <= 8
+
+const pieces: [Str] = ["\"", "\"", ";", "a", " ", "\t", "\u{a0}", "\u{200b}", "\r"]
+
+test "the search for an open quote agrees with the reading of cells" (drawn: List<Piece>) {
+  for size in 0..=drawn.size {
+    text = drawn[..size].map(piece => pieces[piece]).join("")
+    _ = Line { number: 1, text }.cells() catch mistake {
+      if mistake.message == "a quote isn't closed" { expect leaves_quote_open(text) }
+      continue
+    }
+
+    expect not leaves_quote_open(text)
+  }
+}
