@@ -1052,3 +1052,46 @@ test "wherever a cell with line breaks starts, in any input, the run stops there
     expect read_file("out") == earlier
   })
 }
+
+const listings_header = "polling_place;project_id;name;cost;name_as_sent;cost_as_sent\n"
+
+fn count_with_catalog(sul_projects: Str, sul_votes: Str, rows: Str) -> CommandResult {
+  write_file("centro.pb", place_file("Centro", two_projects, "1;1"))
+  write_file("sul.pb", place_file("Sul", sul_projects, sul_votes))
+  write_file("catalog.csv", listings_header + rows)
+  run_command("centro.pb sul.pb --catalog catalog.csv")
+}
+
+test "a catalog that was made before a place renumbered its projects stops the run" with scenarios {
+  rows = "Centro;1;;;Creche;100.00\nSul;1;Creche;;Crece;100.00\n"
+  with_tool(() => {
+    expect count_with_catalog("1;Quadra;100\n2;Crece;100", "1;1\n2;1", rows) == failed(
+      1,
+      "catalog.csv, line 3: name_as_sent is \"Crece\", but project 1 of Sul is \"Quadra\"",
+    )
+  })
+}
+
+test "name_as_sent may be respaced, escaped or empty, or on a row that changes nothing"
+    with scenarios {
+  rows = """
+    Centro;1;;;Quadra;100.00
+    Centro;2;;100;;
+    Sul;1;Creche;;CRECE  NOVA;70.00
+    Sul;2;Ponte;;'+Ponte;100.00
+    """
+  with_tool(() => {
+    result = count_with_catalog("1;Crece Nova;100\n2;+Ponte;100", "1;1\n2;2", rows)
+    expect result.exit_code == 0 and result.stdout.contains("""
+      1;Creche;100.00;2;1;Centro:1,Sul:1
+      2;Ponte;100.00;1;0;Centro:2,Sul:2
+      CHANGES
+      project_id;name;cost;action;into;listed_as
+      CATALOG
+      polling_place;project_id;name_as_sent;cost_as_sent;counted_as
+      Sul;1;Crece Nova;100.00;1
+      "Sul";"2";"'+Ponte";"100.00";"2"
+      VOTES
+      """)
+  })
+}
