@@ -68,7 +68,18 @@ fn find_listing(row: Row, line: Line, index: Index) -> (Text, Listing) {
     else fail line.mistake("no polling place named \"{place_name}\" lists a project \"{number}\"")
 }
 
+// Whether the row was written for a listing of another name. It may have kept --listings' ' or not.
+spec fn is_for_another(row: Row, listing: Listing) -> Bool {
+  sent = row.cell("name_as_sent")
+  sent != ""
+    and name_key(sent) != name_key(listing.name)
+    and name_key(csv.unescape_formula(sent)) != name_key(listing.name)
+}
+
 fn Catalog.add_row(edit self, row: Row, line: Line, place_name: Str, listing: Listing) {
+  // A row that was written for another listing changes nothing.
+  claim if is_for_another(row, listing) { identical(self, old self) }
+
   // A filled name replaces that listing's, and no other.
   claim if succeeds {
     every other_place: Text {

@@ -1,3 +1,4 @@
+import unicode
 import ./listings
 import ./samples { sample_place }
 import ./sheet { Mistake }
@@ -69,4 +70,25 @@ test "what --listings prints is a catalog that changes nothing, whatever the pla
   cell = "\"{text.replace("\"", "\"\"")}x\""
   sent = [sample_place(cell, "{cell};{cell};1\n1;Outro;2")]
   expect parse(listings.render(sent), sent) == Catalog()
+}
+
+// These differ in a letter, an accent, a space or a sign, and --listings escapes some of them.
+const sent_names: [Str] = [
+  "Crece", "Creche", "Praca", "Praça", "Rua 12", "Rua 1 2", "Ponte", "'Ponte", "+Ponte", "a,=b",
+]
+
+test "a row that was filled in from --listings is taken just if its listing still has that name" {
+  (first, second) = (each(sent_names), each(sent_names))
+  printed = listings.render([sample_place("Sul", "1;{first};5")])
+  var rows = csv.rows(printed, ';')
+  rows[1][each(2, 3)] = "7"
+  rows[1][4] = each(rows[1][4], first, unicode.upper(rows[1][4]).replace(" ", "\u{a0} "))
+  file = rows.map(row => row.join(";")).join("\n")
+
+  sent_again = [sample_place("Sul", "1;{second};5")]
+  if first == second {
+    expect parse(file, sent_again) != Catalog()
+  } else {
+    expect parse(file, sent_again) fails Mistake { line: some(2), .. }
+  }
 }
