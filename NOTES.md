@@ -25,6 +25,8 @@ None.
 14. Committing a project never changes whether my ballot is counted, or any project's votes.
 15. A list that commits nothing gives the same merged file as it did before projects could be committed.
 16. No line within a quoted cell is ever counted as a ballot.
+17. A catalog's row never changes a listing whose name isn't the row's filled `name_as_sent`. This is
+    about the listing that the row names. A cost that it settles is still the whole project's.
 
 ## Other rules
 - Files follow Pabulib's .pb layout, with approval ballots only.

@@ -79,7 +79,8 @@ projects whose names differ only in accents get a line above the summary's table
 
 ## The catalog
 `--catalog FILE` says which listings are the same project, so that you needn't edit what a place sent.
-A row is about what that place listed under that number. Further columns are ignored.
+A row is about what that place listed under that number. Further columns are ignored, except for
+`name_as_sent`.
 
     polling_place;project_id;name;cost
     Sul;1;Praça;
@@ -90,9 +91,12 @@ A row is about what that place listed under that number. Further columns are ign
   resulting names that must differ within each place, and that the delegates' list uses.
 - A filled `cost` settles the cost of the listing's whole project, whose listings may then differ. A
   ballot is still checked against the limits at the costs that its own place listed.
-- The run stops at the first row with an unknown place or number, a bad amount, a listing that an
-  earlier row had, or a different cost for a project that an earlier row settled. Otherwise the order
-  of the rows doesn't matter.
+- If a row has a `name` or a `cost`, a filled `name_as_sent` must be the name that its place lists under
+  that number. That catches a catalog that was made before a place sent its file again. Case and spacing
+  are ignored, and the `'` that `--listings` puts before a formula may be kept or not.
+- The run stops at the first row with an unknown place or number, a wrong `name_as_sent`, a bad amount,
+  a listing that an earlier row had, or a different cost for a project that an earlier row settled.
+  Otherwise the order of the rows doesn't matter.
 
 For a catalog to start from, `--listings` makes no count, and prints a row for each listing with its
 `name_as_sent` and `cost_as_sent`, in order of names and then of places. Costs that disagree and names
@@ -155,6 +159,7 @@ polling place lists it.
 - The list is refused if its committed projects cost more than the budget.
 - A row of the catalog renames only its own listing, and settles the cost of only that listing's
   project. No row changes a cost that's settled.
+- A row of the catalog changes nothing if its `name_as_sent` is filled and isn't its listing's name.
 
 **Combining**
 - The files are refused if two name the same place, or differ on the budget, a limit or a cost that
@@ -210,7 +215,7 @@ polling place lists it.
   the projects' costs: the budget rules are proved for the costs that the count is given, and it's only
   tested that those come from the files.
 - Finding the listing that a catalog's row is about, refusing a second row for it, and that the rows'
-  order doesn't matter.
+  order doesn't matter. So is that a wrong `name_as_sent` stops the run, and a right one doesn't.
 - That `CATALOG` has only the listings that were changed, and the order of its rows.
 - All that `--listings` prints.
 - That a list that commits nothing gives the same merged file as before.

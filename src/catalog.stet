@@ -111,6 +111,9 @@ fn Catalog.add_row(edit self, row: Row, line: Line, place_name: Str, listing: Li
     if (old self).settled_cost(key) is some(cost) { @settled_cost(key) == cost }
   }
 
+  if row.cell("name") == "" and row.cell("cost") == "" { return }
+  check_name_as_sent(row, line, place_name, listing)
+
   if row.cell("name") != "" { @names[(place_name, listing.number)] = row.cell("name") }
   if row.cell("cost") == "" { return }
 
@@ -122,4 +125,16 @@ fn Catalog.add_row(edit self, row: Row, line: Line, place_name: Str, listing: Li
   }
 
   @costs[key] = cost
+}
+
+// A place may have sent its file again, with other numbers, since the catalog was made.
+fn check_name_as_sent(row: Row, line: Line, place_name: Str, listing: Listing) {
+  sent = row.cell("name_as_sent")
+  if sent == "" { return }
+
+  key = name_key(listing.name)
+  if name_key(sent) != key and name_key(csv.unescape_formula(sent)) != key {
+    listed = "project {listing.number} of {place_name} is \"{listing.name}\""
+    fail line.mistake("name_as_sent is \"{sent}\", but {listed}")
+  }
 }

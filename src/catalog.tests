@@ -70,6 +70,14 @@ test "what --listings prints is a catalog that changes nothing, whatever the pla
   cell = "\"{text.replace("\"", "\"\"")}x\""
   sent = [sample_place(cell, "{cell};{cell};1\n1;Outro;2")]
   expect parse(listings.render(sent), sent) == Catalog()
+
+  // Once it's filled in, each name_as_sent is found to be its listing's.
+  var filled = ""
+  for at, row in csv.rows(listings.render(sent), ';') {
+    csv.add_exact_row(edit filled, if at == 0 { row } else { row[..3] + ["7"] + row[4..] }, ';')
+  }
+
+  expect parse(filled, sent).costs.size == 2
 }
 
 // These differ in a letter, an accent, a space or a sign, and --listings escapes some of them.

@@ -109,12 +109,16 @@ pub fn catalog_file(poll: Poll, edit rng: random.Rng) -> Text {
       place = quoted(if rng.chance(0.5) { site.title } else { unicode.upper(site.title) })
       name = if has_name { quoted(name_of(work, station.is_respelled)) } else { "" }
       cost = if has_cost { poll.reais(poll.costs[work], station.notation) } else { "" }
-      rows.push("{place};{station.number_of(work)};{name};{cost}\n")
+
+      // A row that changes nothing may have any name_as_sent.
+      sent = if has_name or has_cost { poll.sent_as(station, work) } else { rng.below(6) }
+      as_sent = if rng.chance(0.5) { quoted(name_of(sent, rng.chance(0.5))) } else { "" }
+      rows.push("{place};{station.number_of(work)};{name};{cost};{as_sent}\n")
     }
   }
 
   rng.shuffle(edit rows)
-  "polling_place;project_id;name;cost\n{rows.join("")}"
+  "polling_place;project_id;name;cost;name_as_sent\n{rows.join("")}"
 }
 
 // A listing's name and cost, as its place sent them.
