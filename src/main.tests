@@ -1095,3 +1095,18 @@ test "name_as_sent may be respaced, escaped or empty, or on a row that changes n
       """)
   })
 }
+
+test "a project's other spelling is pointed out when the list withdraws one" with scenarios {
+  (rows, funded) = each(
+    ("withdrawn;Praça", "2;Praca;100.00;2;1;Sul:1"),
+    ("merged;Praça;Ponte;100\nwithdrawn;Praca", "1;Ponte;100.00;2;1;Centro:2,Sul:2"),
+  )
+  with_tool(() => {
+    write_file("centro.pb", place_file("Centro", "1;Praça;100\n2;Ponte;100", "1;1\n2;2"))
+    write_file("sul.pb", place_file("Sul", "1;Praca;100\n2;Ponte;100", "1;1\n2;1"))
+    write_file("list.csv", "action;project;into;cost\n{rows}\n")
+    result = run_command("centro.pb sul.pb --changes list.csv")
+    expect result.exit_code == 0 and result.stdout.contains("\n{funded}\n")
+    expect result.stderr.contains("\nSame project? Praca / Praça\nProject ")
+  })
+}
