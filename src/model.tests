@@ -329,8 +329,10 @@ pub fn warnings(poll: Poll) -> Text {
     lines += "{site.title} has no num_votes. Ballots read: {station.ballot_count()}\n"
   }
 
-  // Only works 3 and 4 differ just in an accent.
-  if decide(poll).1.count(group => group.leader >= 3) == 2 {
+  // Only works 3 and 4 differ just in an accent. If the list withdraws both, or leaves them in one
+  // project, no project has one without the other.
+  are_apart = decide(poll).1.any(group => group.parts.has(3) != group.parts.has(4))
+  if are_apart and listed_works(poll).has(3) and listed_works(poll).has(4) {
     lines += "Same project? {title_of(poll, 3)} / {title_of(poll, 4)}\n"
   }
 

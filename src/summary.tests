@@ -52,13 +52,31 @@ test "each group of names that differ only in accents gets a line, in order of n
     """
 }
 
-test "a project that was merged or withdrawn isn't in a warning" {
-  projects = "1;Praca;1\n2;Praça;1\n3;Se;1\n4;Sé;1\n5;Sê;1"
+type Project = Int where 0 <= it <= 5
+
+test "whatever the list does, a whole group is named unless its votes all go the same way" (
+  steps: List<(Project, Project?)>,
+) {
+  projects = "1;Ponte;1\n2;Praca;1\n3;Praça;1\n4;Se;1\n5;Sé;1\n6;Sê;1"
   city = City([sample_place("Sul", projects, settings: "budget;100\nnum_votes;0")])
   var slate = Slate(city.listed_costs())
-  slate.merge(0, into: 1, cost: 1)
-  slate.withdraw(3)
-  expect warnings_of(city, slate) == "Same project? Se / Sê\n"
+  for (project, into) in steps {
+    if not slate.is_standing(project) { continue }
+    match into {
+      none => slate.withdraw(project)
+      some(other) => if other != project and slate.is_standing(other) {
+        slate.merge(project, other, cost: 1)
+      }
+    }
+
+    var expected = ""
+    if slate.carry([1]) != slate.carry([2]) { expected += "Same project? Praca / Praça\n" }
+    if slate.carry([3]) != slate.carry([4]) or slate.carry([4]) != slate.carry([5]) {
+      expected += "Same project? Se / Sé / Sê\n"
+    }
+
+    expect warnings_of(city, slate) == expected
+  }
 }
 
 test "names that differ in more than accents get no warning" {
