@@ -72,8 +72,10 @@ one that isn't in the first cell, goes unnoticed if it has no header below it, a
 
 **Projects are matched across places by name,** ignoring case and extra spaces. All the files must
 agree on the budget, the limits and each project's cost, unless a catalog settles that cost. If the
-summary shows a project at fewer places than you expect, look for a second spelling of it. Standing
-projects whose names differ only in accents get a line above the summary's table:
+summary shows a project at fewer places than you expect, look for a second spelling of it. Each group
+of projects whose names differ only in accents gets a line above the summary's table, whether or not
+they still stand. It's left out only if the delegates' list withdraws them all, or leaves them all in
+one project.
 
     Same project? Praca / Praça
 

@@ -124,7 +124,7 @@ fn run(options: Options) {
     fail Failure { trouble: :cannot_write, message: "can't write the merged file: {e.unquoted()}" }
   }
 
-  io.print_error(summary.render(city, outcome))
+  io.print_error(summary.render(city, slate, outcome))
 }
 
 fn print_listings(files: Files) {

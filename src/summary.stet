@@ -5,8 +5,9 @@ import ./election { Outcome }
 import ./funding { Award, Candidate }
 import ./money
 import ./place { name_key }
+import ./slate { Slate }
 
-pub fn render(city: City, outcome: Outcome) -> Text {
+pub fn render(city: City, slate: Slate, outcome: Outcome) -> Text {
   // A project that fewer places list than expected may be spelled in two ways.
   var rows: List<List<Text>> = [["Project", "Places", "Votes", "Cost", "Result"]]
   for award in outcome.awards {
@@ -18,7 +19,7 @@ pub fn render(city: City, outcome: Outcome) -> Text {
 
   spent = outcome.funded_cost()
   left = city.budget - spent
-  warnings = unchecked_totals(city) + similar_names(city, outcome.awards)
+  warnings = unchecked_totals(city) + similar_names(city, slate)
   """
     {warnings}{unicode.format_table(rows, [:left, :right, :right, :right])}
     Ballots: {outcome.counted()} counted, {outcome.refused()} refused
@@ -39,13 +40,14 @@ fn unchecked_totals(city: City) -> Text {
   lines
 }
 
-// Standing projects whose names differ only in accents may be one project, with its votes split.
-fn similar_names(city: City, awards: [Award]) -> Text {
-  standing = awards.map(award => award.candidate.project).sorted()
-  names = standing.map(project => city.projects[project].name)
+// Projects whose names differ only in accents may be one project. Unless their votes all go the
+// same way, those may be split, or one spelling may have escaped the delegates' list.
+fn similar_names(city: City, slate: Slate) -> Text {
+  projects = List<Size>.filled_by(city.projects.size, project => project)
   var lines = ""
-  for _, group in names.group_by(name => without_accents(name_key(name))) {
-    if group.size > 1 { lines.add("Same project? {group.join(" / ")}\n") }
+  for _, group in projects.group_by(at => without_accents(name_key(city.projects[at].name))) {
+    if group.all(at => slate.heirs[at] == slate.heirs[group[0]]) { continue }
+    lines.add("Same project? {group.map(at => city.projects[at].name).join(" / ")}\n")
   }
 
   lines

@@ -1,12 +1,15 @@
 import ./samples { sample_place }
-import ./slate { Slate }
+
+fn summary_of(city: City, slate: Slate) -> Text {
+  render(city, slate, city.election(slate, :local).count())
+}
 
 test "the summary says why each project was or wasn't funded" {
   city = City([
     sample_place("Centro", "1;Praça;60\n2;Creche;50", "a;1,2\nb;1\nc;9"),
     sample_place("Sul", "1;Ponte;1\n2;Praça;60"),
   ])
-  expect render(city, city.election(Slate(city.listed_costs()), :local).count()) == """
+  expect summary_of(city, Slate(city.listed_costs())) == """
     Centro has no num_votes. Ballots read: 3
     Sul has no num_votes. Ballots read: 0
     Project  Places  Votes      Cost  Result
@@ -26,7 +29,7 @@ test "the summary shows a project that one of several places spells differently"
     sample_place(name, projects, settings: "budget;100\nnum_votes;0")
   }))
 
-  expect render(city, city.election(Slate(city.listed_costs()), :local).count()).starts_with("""
+  expect summary_of(city, Slate(city.listed_costs())).starts_with("""
     Same project? Praca / Praça
     Project  Places  Votes     Cost  Result
     Praca    1 of 4      0  R$ 1,00  no votes
@@ -34,9 +37,7 @@ test "the summary shows a project that one of several places spells differently"
     """)
 }
 
-fn warnings_of(city: City, slate: Slate) -> Text {
-  render(city, city.election(slate, :local).count()).cut_text("Project ").0
-}
+fn warnings_of(city: City, slate: Slate) -> Text { summary_of(city, slate).cut_text("Project ").0 }
 
 test "each group of names that differ only in accents gets a line, in order of names and not votes" {
   city = City([
