@@ -1110,3 +1110,13 @@ test "a project's other spelling is pointed out when the list withdraws one" wit
     expect result.stderr.contains("\nSame project? Praca / Praça\nProject ")
   })
 }
+
+test "a place that's sent again without its accents stops the run" with scenarios {
+  with_tool(() => {
+    write_file("a.pb", place_file("São José", two_projects, "1;1"))
+    write_file("b.pb", place_file("Sao Jose Alto", two_projects, "1;1"))
+    write_file("c.pb", place_file("Sao Jose", two_projects, "1;1"))
+    expect run_command("a.pb b.pb c.pb{each("", " --listings")}")
+      == failed(1, "two files are from the polling place Sao Jose, also spelled São José")
+  })
+}
