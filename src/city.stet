@@ -6,7 +6,7 @@ import ./election { Election }
 import ./limits { Limits }
 import ./meta { Meta }
 import ./money { Amount }
-import ./place { Listing, Place, Slip, name_key }
+import ./place { Listing, Place, Slip, name_key, unaccented_key }
 import ./sheet { Detail }
 import ./slate { Slate }
 
@@ -78,7 +78,7 @@ spec fn are_in_order(places: [Place]) -> Bool {
 
 // Whether these are two different places in the same election.
 spec fn agree(first: Meta, second: Meta) -> Bool {
-  name_key(first.place_name) != name_key(second.place_name)
+  unaccented_key(first.place_name) != unaccented_key(second.place_name)
     and first.budget == second.budget
     and first.limits == second.limits
 }

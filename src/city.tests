@@ -1,3 +1,4 @@
+import random
 import ./samples { city_with_catalog, sample_place }
 
 fn centro() -> Place { sample_place("Centro", "1;Praça;20\n2;Creche;10", "ana;1") }
@@ -73,6 +74,42 @@ test "any one of several places is caught if it's sent again, however it's spell
   expect City(places).places.size == 5
   places.insert(each(0..=5), sample_place(again, ""))
   expect City(places) fails Conflict { .. }
+}
+
+// Ways to write each letter of a name, and a space.
+const letter_forms: List<List<Text>> = [
+  ["a", "A", "á", "Ã", "à", "â", "a\u{303}"],
+  ["c", "C", "ç", "Ç", "c\u{327}"],
+  ["u", "Ú", "ü", "ǘ"],
+  ["и", "й"],
+  [" a", "  Á", "\u{a0}ã"],
+  ["'a", "'Á"],
+  ["’a", "’Á"],
+]
+
+type Letter = Int where 0 <= it <= 6
+
+fn spelled(letters: [Letter], edit rng: random.Rng) -> Text {
+  "S" + letters.map(at => letter_forms[at][rng.below(letter_forms[at].size)]).join("")
+}
+
+test "places are refused just if two have the same letters, however those are accented" (
+  drawn: List<(Letter, Letter)>,
+  seed: u32,
+) {
+  var rng = random.new(seed)
+  names = Set.of(drawn + [(5, 0), (6, 0)]).keys()
+  places = names.map(name => sample_place(spelled([name.0, name.1], edit rng), ""))
+  expect City(places).places.size == names.size
+
+  for at, name in names {
+    var with_twin = copy places
+    twin = sample_place(spelled([name.0, name.1], edit rng), "")
+    with_twin.insert(rng.below(places.size + 1), twin)
+    expect City(with_twin) fails Conflict { message }
+      and message.contains(places[at].meta.place_name)
+      and message.contains(twin.meta.place_name)
+  }
 }
 
 test "with citywide ids, a voter's ballot at Água Branca comes before the one at Centro" {

@@ -131,6 +131,12 @@ fn parse_listings(section: [Line], names: Names) -> List<Listing> {
 // Names that differ only in case or spacing have the same key.
 pub fn name_key(name: Str) -> Text { unicode.name_key(unicode.words(name).join(" ")) }
 
+// Names that differ only in accents, case or spacing have the same key.
+pub fn unaccented_key(name: Str) -> Text {
+  apart = unicode.nfd(name_key(name))
+  unicode.split_where(apart, character => unicode.category(character) is :nonspacing_mark).join("")
+}
+
 // Whether this is the ballot on that line, with its voter and its choices, or its true damage.
 spec fn Slip.is_read_from(self, line: Line, rows: Table, listings: [Listing]) -> Bool {
   if @line != line.number or @text != line.text { return false }

@@ -4,7 +4,7 @@ import ./city { City }
 import ./election { Outcome }
 import ./funding { Award, Candidate }
 import ./money
-import ./place { name_key }
+import ./place { unaccented_key }
 import ./slate { Slate }
 
 pub fn render(city: City, slate: Slate, outcome: Outcome) -> Text {
@@ -45,17 +45,12 @@ fn unchecked_totals(city: City) -> Text {
 fn similar_names(city: City, slate: Slate) -> Text {
   projects = List<Size>.filled_by(city.projects.size, project => project)
   var lines = ""
-  for _, group in projects.group_by(at => without_accents(name_key(city.projects[at].name))) {
+  for _, group in projects.group_by(at => unaccented_key(city.projects[at].name)) {
     if group.all(at => slate.heirs[at] == slate.heirs[group[0]]) { continue }
     lines.add("Same project? {group.map(at => city.projects[at].name).join(" / ")}\n")
   }
 
   lines
-}
-
-fn without_accents(name: Str) -> Text {
-  apart = unicode.nfd(name)
-  unicode.split_where(apart, character => unicode.category(character) is :nonspacing_mark).join("")
 }
 
 fn describe(award: Award) -> Str {
