@@ -27,6 +27,7 @@ None.
 16. No line within a quoted cell is ever counted as a ballot.
 17. A catalog's row never changes a listing whose name isn't the row's filled `name_as_sent`. This is
     about the listing that the row names. A cost that it settles is still the whole project's.
+18. No polling place is counted twice, however its name is accented.
 
 ## Other rules
 - Files follow Pabulib's .pb layout, with approval ballots only.
@@ -61,8 +62,9 @@ None.
 - A voter's first ballot within the limits is their only one. With `--citywide-ids`, "first" goes by
   the places' names, so the order of the files never matters.
 - Voter ids and project numbers are compared as they're written, so 07 isn't 7.
-- Accents tell names apart, so Praça isn't Praca. One place can't list the same name twice, once the
-  catalog's names are applied, and two files can't name the same place.
+- Accents tell projects' names apart, so Praça isn't Praca. One place can't list the same name twice,
+  once the catalog's names are applied.
+- A catalog's `polling_place` needs the same accents as that place's own file.
 - Any kind of space in a name, such as a no-break or a thin one, matches a plain space.
 - Invisible characters, such as a zero-width space, a soft hyphen, a DOS end-of-file mark or a spare
   CR at a line's end, are dropped from every cell. Other control characters are kept. An accent that's

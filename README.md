@@ -44,7 +44,7 @@ It's UTF-8, with semicolons between cells and one row on each line, like
 
 | Key in `META` | Meaning |
 |-|-|
-| `subunit` | The polling place's name. Required. |
+| `subunit` | The polling place's name. Required. Two files can't name the same place, even with other accents, case or spacing. |
 | `budget` | The whole city's budget. Required. |
 | `min_length`, `max_length` | How many projects a ballot may choose. By default, one or more. |
 | `min_sum_cost`, `max_sum_cost` | What a ballot's projects may cost together. |
@@ -211,7 +211,7 @@ polling place lists it.
   refused as unreadable.
 - That a file is refused if it doesn't match its `num_votes` or `num_projects`.
 - Telling a merged file from any other, and that `--out` accepts what it should.
-- Which spellings are the same name or `voter_id`, and which letter an accented one sorts with.
+- Which spellings are the same project, place or `voter_id`, and which letter an accented one sorts with.
 - That every row of the delegates' list and of the catalog is applied.
 - That the command passes on `--citywide-ids`, and hands each stage's result to the next. That includes
   the projects' costs: the budget rules are proved for the costs that the count is given, and it's only

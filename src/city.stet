@@ -78,6 +78,7 @@ spec fn are_in_order(places: [Place]) -> Bool {
 
 // Whether these are two different places in the same election.
 spec fn agree(first: Meta, second: Meta) -> Bool {
+  opaque
   unaccented_key(first.place_name) != unaccented_key(second.place_name)
     and first.budget == second.budget
     and first.limits == second.limits
@@ -170,19 +171,28 @@ pub fn City.new(take places: List<Place>, given: Catalog? = none) -> City {
   }
 }
 
-// Once they're sorted, two files from one place are side by side, so comparing neighbors is enough.
+// Sorting ignores more than accents, so two files from one place needn't end up side by side.
 pub fn sort_and_check(edit places: List<Place>) {
   claim is_permutation(places, old places) and are_in_order(places)
   claim succeeds == all_agree(places)
 
   places.sort_by(place => alphabetical(place.meta.place_name))
   prove are_in_order(places)
-  for at in 1..places.size {
-    invariant every later in 0..min(at, places.size) {
+  var positions = Map<Text, Size>()
+  for at, place in places {
+    invariant every later in 0..at {
       every earlier in 0..later { agree(places[earlier].meta, places[later].meta) }
     }
 
-    check_agreement(places[at - 1].meta, places[at].meta)
+    invariant every done in 0..at { positions.has(unaccented_key(places[done].meta.place_name)) }
+    invariant every key, done in positions {
+      done < at and key == unaccented_key(places[done].meta.place_name)
+    }
+
+    key = unaccented_key(place.meta.place_name)
+    if positions.get(key) is some(first) { fail sent_twice(places[first].meta, place.meta) }
+    positions[key] = at
+    if at > 0 { check_same_election(places[at - 1].meta, place.meta) }
   }
 }
 
@@ -194,12 +204,14 @@ pub fn alphabetical(name: Str) -> (Text, Text) {
   (text_search.fold(key), key)
 }
 
-fn check_agreement(first: Meta, second: Meta) {
-  claim succeeds == agree(first, second)
+fn sent_twice(first: Meta, second: Meta) -> Conflict {
+  var message = "two files are from the polling place {first.place_name}"
+  if second.place_name != first.place_name { message += ", also spelled {second.place_name}" }
+  Conflict { message }
+}
 
-  if name_key(first.place_name) == name_key(second.place_name) {
-    fail Conflict { message: "two files are from the polling place {first.place_name}" }
-  }
+fn check_same_election(first: Meta, second: Meta) {
+  claim succeeds == (first.budget == second.budget and first.limits == second.limits)
 
   both = "{first.place_name} and {second.place_name}"
   if first.budget != second.budget { fail Conflict { message: "{both} have different budgets" } }

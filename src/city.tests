@@ -27,7 +27,7 @@ test "with citywide ids, a voter can't vote at two places" {
 
 test "a place can't be counted twice" {
   expect City([centro(), sul(), sample_place("CENTRO", "")]) fails Conflict {
-    message: "two files are from the polling place Centro",
+    message: "two files are from the polling place Centro, also spelled CENTRO",
   }
 }
 
@@ -69,8 +69,8 @@ test "any one of several places is caught if its budget or a limit differs" {
 }
 
 test "any one of several places is caught if it's sent again, however it's spelled" {
-  again = each("ÁGUA BRANCA", "A\u{301}gua\u{a0} branca", "Centro", "norte", "Sul")
-  var places = (four_names + ["Agua Branca"]).map(name => sample_place(name, ""))
+  again = each("ÁGUA BRANCA", "Agua Branca", "A\u{301}gua\u{a0} branca", "Centro", "norte", "Sul")
+  var places = (four_names + ["Aguas Brancas"]).map(name => sample_place(name, ""))
   expect City(places).places.size == 5
   places.insert(each(0..=5), sample_place(again, ""))
   expect City(places) fails Conflict { .. }
