@@ -1120,3 +1120,23 @@ test "a place that's sent again without its accents stops the run" with scenario
       == failed(1, "two files are from the polling place Sao Jose, also spelled São José")
   })
 }
+
+test "a note in META is carried as a setting of its own" with scenarios {
+  shared_rows = "budget;100\nmax_length;2;por eleitor\nunit;Vila Aurora"
+  first =
+    place_file("Centro", two_projects, "1;1", "{shared_rows};urna reaberta\ncomment;;lacre rompido")
+  second = place_file("Sul", two_projects, "1;1,2", shared_rows)
+  with_tool(() => {
+    write_file("centro.pb", first.replace("key;value", "key;value;obs"))
+    write_file("sul.pb", second.replace("key;value", "key;value;Obs"))
+    result = run_command("centro.pb sul.pb")
+    expect result.exit_code == 0 and result.stdout.contains("""
+      max_length_as_cast;2
+      Centro:comment (obs);lacre rompido
+      Centro:unit (obs);urna reaberta
+      max_length (obs);por eleitor
+      unit;Vila Aurora
+      PROJECTS
+      """)
+  })
+}
