@@ -1,7 +1,9 @@
 # Notes
 
 ## Open questions about the spec
-None.
+- Are rules 12 and 15 only meant to say that catalogs and commitments change nothing when they aren't
+  used? For now they're read so. Word for word, they'd forbid carrying `META`'s notes, and stopping at
+  an open quote or at a place that's sent again with other accents.
 
 ## Rules that must always hold
 1. The funded projects never cost more than the budget, even by a cent.
@@ -20,10 +22,11 @@ None.
     shows it.
 11. A catalog never changes whether my ballot is within the voting limits.
 12. Without `--catalog` or `--listings`, the same files give the same merged file as they did before
-    there were catalogs.
+    there were catalogs, except as rules 16 and 18 and the carrying of `META`'s notes require.
 13. Whenever a count is made, every committed project is funded, even with no votes.
 14. Committing a project never changes whether my ballot is counted, or any project's votes.
-15. A list that commits nothing gives the same merged file as it did before projects could be committed.
+15. A list that commits nothing gives the same merged file as it did before projects could be committed,
+    with the same exceptions as rule 12.
 16. No line within a quoted cell is ever counted as a ballot.
 17. A catalog's row never changes a listing whose name isn't the row's filled `name_as_sent`. This is
     about the listing that the row names. A cost that it settles is still the whole project's.
@@ -92,6 +95,9 @@ None.
 - Other settings and named columns are carried into the merged file, except for a place's own `votes`,
   `score` and `selected`. A setting that the places don't all share, or whose key is taken, becomes
   `PLACE:key`. A key or a column whose name is still taken gets `local_` before it.
+- A note in `META` is carried from every row, even one with no value or whose key the program uses. If
+  two of a place's notes or settings get the same key, that isn't a mistake. Both are carried, with
+  `local_` before one, or just once if their text is the same.
 - In the merged file, text that a spreadsheet would run as a formula gets a `'` before it.
 - `--out` can't be one of the inputs, and a merged file can't be used as a polling place's.
 - `--out` is checked once, before any input is read. `/dev/stdout`, `/dev/stderr` and their numbered

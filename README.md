@@ -50,6 +50,12 @@ It's UTF-8, with semicolons between cells and one row on each line, like
 | `min_sum_cost`, `max_sum_cost` | What a ballot's projects may cost together. |
 | `num_projects`, `num_votes` | If given, the file must have that many rows. |
 
+Other settings, and further named columns, are carried into the merged file. In `META`, each filled cell
+under such a column becomes a setting with the key `KEY (COLUMN)`, and is never taken for a limit or a
+count. So under `key;value;obs`, the row `unit;Vila Aurora;urna reaberta` also gives this:
+
+    unit (obs);urna reaberta
+
 A place without `num_votes` gets a line above the summary's table, so that you can check that its file
 wasn't cut short. The number includes refused ballots.
 
@@ -231,7 +237,8 @@ generated elections, each with and without a catalog that puts wrong names and c
 Those have one to four places, in any order, with different projects, numbers and spellings, amounts
 from cents to millions, all four limits, damaged rows, and commitments within the budget and beyond it.
 Invisible characters and empty cells are scattered through them too, and mustn't change the count.
-Carried settings and columns, formulas and mistyped rows have examples instead. The tests also check
+Cells with line breaks, accents in places' names and notes in further columns have generated tests of
+their own. Other carried settings, formulas and mistyped rows have examples. The tests also check
 that a crash leaves either the old merged file or the new one. They count 20,000 polling places, and
 half a million ballots, which takes about a second and 300 MB, or two seconds and 360 MB with a catalog
 of 100,000 rows.

@@ -121,7 +121,7 @@ fn meta_rows(city: City, outcome: Outcome) -> List<List<Text>> {
 
 // A setting that every place shares is written once. Any other is written under its place's name.
 fn carried_settings(places: [Meta], taken_keys: [Text]) -> List<List<Text>> {
-  // A place can't set a key twice, so this counts places.
+  // No place has the same detail twice, so this counts places.
   var times_set = Map<Detail, Int>()
   for place in places {
     for detail in place.details { times_set.increment(detail) }

@@ -198,6 +198,22 @@ test "a setting that's put under its place's name doesn't take another's key" {
   expect rows.count(row => row[0] == "sul:rule") == 1
 }
 
+fn noted_place(name: Str, rows: Str) -> place.Place {
+  file = samples.place_file(name, "", settings: "budget;1\n{rows}")
+  place.parse(file.replace("key;value", "key;value;obs"))
+}
+
+test "a note that one place repeats isn't taken for one that all places share" {
+  again = each("urna;;x", "urna (obs);x")
+  rows = written_settings([noted_place("A", "urna;;x\n{again}"), noted_place("B", "")])
+  expect rows[first_keys.size..] == [["A:urna (obs)", "x"]]
+}
+
+test "two notes under one key are both kept" {
+  rows = written_settings([noted_place("A", "urna;;y\nurna;;x")])
+  expect rows[first_keys.size..] == [["urna (obs)", "x"], ["local_urna (obs)", "y"]]
+}
+
 test "every setting is kept under a key of its own, whatever the names" {
   keys: [Str] = ["rule", "a:rule", "b:rule", "a:b:rule", "local_a:rule"]
   first = each(0..keys.size)

@@ -10,6 +10,7 @@ pub data Meta {
   // How many rows the other sections should have, if the file says.
   project_count: Size?,
   ballot_count: Size?,
+  // The other settings and the notes. Two may have the same name, but then their values differ.
   details: List<Detail>,
 }
 
@@ -33,7 +34,8 @@ pub fn parse(section: [Line]) -> Meta {
     }
   }
 
-  details = unread.settings.map((name, setting) => Detail { name, value: setting.value })
+  others = unread.settings.map((name, setting) => Detail { name, value: setting.value })
+  details = Set.of(others + unread.notes).keys()
   Meta { place_name, budget, limits, project_count, ballot_count, details }
 }
 
@@ -56,11 +58,14 @@ fn letters_and_digits(key: Str) -> List<u8> {
 data Setting { line: Size, value: Text }
 
 // Reading a setting removes it, so those that are left have no meaning to this program.
-type Unread { settings: Map<Text, Setting> }
+// The notes are the cells in further columns. They're kept apart, so none is taken for a limit.
+type Unread { settings: Map<Text, Setting>, notes: List<Detail> }
+
+const columns: [Str] = ["key", "value"]
 
 fn Unread.new(section: [Line]) -> Unread {
-  rows = Table(section, ["key", "value"])
-  var settings = Map<Text, Setting>()
+  rows = Table(section, columns)
+  var settings = Map<Text, Setting>(), notes = List<Detail>()
   for line in rows.lines {
     row = rows.row(line)
     (key, value) = (row.cell("key").lower_ascii(), row.cell("value"))
@@ -68,12 +73,16 @@ fn Unread.new(section: [Line]) -> Unread {
       fail line.mistake("write this setting as {meant};VALUE")
     }
 
+    for note in row.details(except: columns) {
+      notes.push(Detail { name: "{key} ({note.name})", value: note.value })
+    }
+
     if value.is_empty() { continue }
     if settings.has(key) { fail line.mistake("{key} is set twice") }
     settings[key] = Setting { line: line.number, value }
   }
 
-  Unread { settings }
+  Unread { settings, notes }
 }
 
 fn Unread.text(edit self, key: Str) -> Text? { (try @settings.swap_remove(key)).value }
