@@ -56,8 +56,11 @@ fn header(columns: [Text], carried: [Text]) -> List<Text> { columns + free_names
 // Returns the names, each changed if need be to differ from the taken ones and the earlier ones.
 fn free_names(wanted: [Text], taken: [Text]) -> List<Text> {
   var used = Set.of(taken), names = List<Text>()
+
+  // Many notes may want one name, so each search goes on from where the last one ended.
+  var last_tried = Map<Text, Text>()
   for original in wanted {
-    var name = original
+    edit name = last_tried.get_or_insert(original, original)
     while not used.add(name) { name = "local_{name}" }
     names.push(name)
   }

@@ -32,4 +32,13 @@ count 4000 60 1 0 1
 count 1 300000 1 0 1
 count 20000 0 30 0 1
 count 1 0 1 40000 20
+
+# One place has 200,000 notes in META under keys of their own, and 5,000 under one key.
+awk 'BEGIN {
+  print "PROJECTS\nproject_id;name;cost\nVOTES\nvoter_id;vote"
+  print "META\nkey;value;obs\nsubunit;Sul\nbudget;100"
+  for (n = 0; n < 205000; n++) print "urna" (n < 5000 ? "" : n) ";;nota " n
+}' > notes.pb
+(ulimit -t 15 && "$PROGRAM" notes.pb > merged.csv 2> summary) &&
+  [ "$(grep -c ' (obs);nota ' merged.csv)" = 205000 ] || { echo "too slow, or wrong: notes"; code=1; }
 exit $code
