@@ -152,7 +152,7 @@ rely on some jobs that are only tested, which are listed at the end. A listing i
 polling place lists it.
 
 **Reading**
-- A file is refused if any of its lines is found to leave a quote open.
+- A place's file is refused if any of its lines is found to leave a quote open.
 - No row of a place's file is lost. Each one that isn't blank is a heading or is in a section.
 - In a row that's read, each filled cell is under a named column, or comes before the first of them.
 - Each row of `PROJECTS` becomes one project, with that row's number, name and cost.
@@ -223,7 +223,8 @@ polling place lists it.
   the projects' costs: the budget rules are proved for the costs that the count is given, and it's only
   tested that those come from the files.
 - Finding the listing that a catalog's row is about, refusing a second row for it, and that the rows'
-  order doesn't matter. So is that a wrong `name_as_sent` stops the run, and a right one doesn't.
+  order doesn't matter.
+- That a wrong `name_as_sent` stops the run, and a right one doesn't.
 - That `CATALOG` has only the listings that were changed, and the order of its rows.
 - All that `--listings` prints.
 - That a list that commits nothing gives the same merged file as before.
