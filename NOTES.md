@@ -1,36 +1,23 @@
 # Notes
 
-## Open questions about the spec
-- Are rules 12 and 15 only meant to say that catalogs and commitments change nothing when they aren't
-  used? For now they're read so. Word for word, they'd forbid carrying `META`'s notes, and stopping at
-  an open quote or at a place that's sent again with other accents.
-
 ## Rules that must always hold
 1. The funded projects never cost more than the budget, even by a cent.
 2. My ballot is either counted, or listed with the reason that it was refused.
 3. If I chose two projects that were later merged, the merged project gets one vote from me.
 4. A withdrawn project gets no votes and no money, and my other choices still count.
 5. A ballot that broke the voting limits isn't counted, and nobody is counted twice.
-6. A project is never passed over while there's money for it at its turn. The committed projects
-   have their turns first, and then the others, in order of votes.
-7. A number on my ballot means the project that my polling place listed under it, at that cost,
-   unless the catalog gives that listing another name or settles its project's cost.
-8. Nothing is counted if two files name the same place, or differ on the budget, a limit or a cost
-   that the catalog doesn't settle.
+6. Whenever a count is made, every committed project is funded, even with no votes. The others then
+   have their turns in order of votes, and none is passed over while there's money for it at its turn.
+7. A number on my ballot means the project that my polling place listed under it, at that cost. Only
+   the catalog can give that listing another name or cost, and then the merged file shows it.
+8. Nothing is counted if two files name the same place, however its name is accented, or if they differ
+   on the budget, a limit or a cost that the catalog doesn't settle.
 9. No slip in naming `--out` ever overwrites a polling place's file, the delegates' list or the catalog.
-10. Whenever a listing is counted under another name or cost than its place sent, the merged file
-    shows it.
-11. A catalog never changes whether my ballot is within the voting limits.
-12. Without `--catalog` or `--listings`, the same files give the same merged file as they did before
-    there were catalogs, except as rules 16 and 18 and the carrying of `META`'s notes require.
-13. Whenever a count is made, every committed project is funded, even with no votes.
-14. Committing a project never changes whether my ballot is counted, or any project's votes.
-15. A list that commits nothing gives the same merged file as it did before projects could be committed,
-    with the same exceptions as rule 12.
-16. No line within a quoted cell is ever counted as a ballot.
-17. A catalog's row never changes a listing whose name isn't the row's filled `name_as_sent`. This is
+10. A catalog never changes whether my ballot is within the voting limits.
+11. A catalog's row never changes a listing whose name isn't the row's filled `name_as_sent`. This is
     about the listing that the row names. A cost that it settles is still the whole project's.
-18. No polling place is counted twice, however its name is accented.
+12. Committing a project never changes whether my ballot is counted, or any project's votes.
+13. No line within a quoted cell is ever counted as a ballot.
 
 ## Other rules
 - Files follow Pabulib's .pb layout, with approval ballots only.

@@ -227,7 +227,6 @@ polling place lists it.
 - That a wrong `name_as_sent` stops the run, and a right one doesn't.
 - That `CATALOG` has only the listings that were changed, and the order of its rows.
 - All that `--listings` prints.
-- That a list that commits nothing gives the same merged file as before.
 - Which reason a ballot gets when several are true, and the words for each.
 - Putting the rows under their headings as text, the `vote` and `listed_as` cells, the merged file's
   `META` and `CHANGES`, carried settings and columns, escaping formulas, and the summary with
