@@ -9,7 +9,7 @@ import unicode
 import ./disguises
 import ./model
 import ./polls { Poll }
-import ./samples { place_file }
+import ./samples { Headers, place_file }
 
 const centro: Str = embed "../example/centro.pb"
 const ribeira: Str = embed "../example/ribeira.pb"
@@ -391,8 +391,12 @@ test "unnamed columns, blank ballots and end-of-file marks in one count" with sc
     two_projects,
     "1;1;2\n2;2;;F\nana;\nA17;\n107\n\u{1a}",
     "{settings}\nnum_votes;5",
+    Headers { votes: "voter_id;vote;;sex" },
   )
-  second = place_file("Sul", two_projects, "0;1;1\n1;ANA;2\u{1a}", settings)
+  second = place_file("Sul", two_projects, "0;1;1\n1;ANA;2\u{1a}", settings, Headers {
+    votes: ";voter_id;vote",
+  })
+
   merged = """
     META
     key;value
@@ -425,8 +429,8 @@ test "unnamed columns, blank ballots and end-of-file marks in one count" with sc
 
     """
   with_tool(() => {
-    write_file("centro.pb", first.replace("voter_id;vote", "voter_id;vote;;sex"))
-    write_file("sul.pb", second.replace("voter_id;vote", ";voter_id;vote"))
+    write_file("centro.pb", first)
+    write_file("sul.pb", second)
     result = run_command("centro.pb sul.pb")
     expect result.exit_code == 0 and result.stdout == merged
     expect result.stderr.starts_with("Sul has no num_votes. Ballots read: 2\nProject ")
@@ -442,7 +446,9 @@ test "a stray section or a split cost stops the run at its line" with scenarios 
       "line 13: {stray}",
     ),
     (
-      place_file("Centro", "1;100;50;Creche", "1;1").replace("name;cost", "cost;;name"),
+      place_file("Centro", "1;100;50;Creche", "1;1", headers: Headers {
+        projects: "project_id;cost;;name",
+      }),
       "line 7: it has a cell under a column with no name",
     ),
   )
@@ -981,7 +987,7 @@ test "no count is made if the committed projects cost more than the budget" with
 }
 
 fn with_noted_votes(votes: Str) -> Text {
-  place_file("Centro", two_projects, votes).replace("voter_id;vote", "voter_id;vote;obs")
+  place_file("Centro", two_projects, votes, headers: Headers { votes: "voter_id;vote;obs" })
 }
 
 const open_quote = "a quote isn't closed, so close the quote or put the cell on one line"
@@ -1123,12 +1129,17 @@ test "a place that's sent again without its accents stops the run" with scenario
 
 test "a note in META is carried as a setting of its own" with scenarios {
   shared_rows = "budget;100\nmax_length;2;por eleitor\nunit;Vila Aurora"
-  first =
-    place_file("Centro", two_projects, "1;1", "{shared_rows};urna reaberta\ncomment;;lacre rompido")
-  second = place_file("Sul", two_projects, "1;1,2", shared_rows)
+  first = place_file(
+    "Centro",
+    two_projects,
+    "1;1",
+    "{shared_rows};urna reaberta\ncomment;;lacre rompido",
+    Headers { meta: "key;value;obs" },
+  )
+  second = place_file("Sul", two_projects, "1;1,2", shared_rows, Headers { meta: "key;value;Obs" })
   with_tool(() => {
-    write_file("centro.pb", first.replace("key;value", "key;value;obs"))
-    write_file("sul.pb", second.replace("key;value", "key;value;Obs"))
+    write_file("centro.pb", first)
+    write_file("sul.pb", second)
     result = run_command("centro.pb sul.pb")
     expect result.exit_code == 0 and result.stdout.contains("""
       max_length_as_cast;2

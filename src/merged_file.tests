@@ -1,5 +1,5 @@
-import ./place
-import ./samples { city_with_catalog, sample_place }
+import ./place { Place }
+import ./samples { Headers, city_with_catalog, sample_place }
 
 // A is merged into B, and C is withdrawn.
 fn rendered(votes: Str) -> Text {
@@ -117,22 +117,14 @@ test "no character gets a formula past the writer for people" {
   }
 }
 
-fn detailed_place(name: Str, category: Str, extra_column: Str) -> place.Place {
-  place.parse("""
-    META
-    key;value
-    subunit;{name}
-    budget;100
-    country;Brazil
-    clerk;Clerk of {name}
-    rule;unknown
-    PROJECTS
-    project_id;name;cost;votes;category
-    1;Praça;10;99;{category}
-    VOTES
-    voter_id;{extra_column};vote
-    ana;34;1
-    """)
+fn detailed_place(name: Str, category: Str, extra_column: Str) -> Place {
+  settings = "budget;100\ncountry;Brazil\nclerk;Clerk of {name}\nrule;unknown"
+  headers = Headers {
+    projects: "project_id;name;cost;votes;category",
+    votes: "voter_id;{extra_column};vote",
+  }
+
+  sample_place(name, "1;Praça;10;99;{category}", "ana;34;1", settings, headers)
 }
 
 test "other settings and columns are carried over, and never clash with the file's own" {
@@ -187,7 +179,7 @@ test "a renamed column doesn't clash with another carried one" {
 }
 
 // Returns the rows below the header of the merged file's META.
-fn written_settings(places: [place.Place]) -> List<List<Text>> {
+fn written_settings(places: [Place]) -> List<List<Text>> {
   (city, slate) = (City(places), Slate([]))
   file = render(city, slate, city.election(slate, :local).count())
   csv.rows(file.cut_text("\nPROJECTS\n").0, ';')[2..]
@@ -198,9 +190,8 @@ test "a setting that's put under its place's name doesn't take another's key" {
   expect rows.count(row => row[0] == "sul:rule") == 1
 }
 
-fn noted_place(name: Str, rows: Str) -> place.Place {
-  file = samples.place_file(name, "", settings: "budget;1\n{rows}")
-  place.parse(file.replace("key;value", "key;value;obs"))
+fn noted_place(name: Str, rows: Str) -> Place {
+  sample_place(name, "", settings: "budget;1\n{rows}", headers: Headers { meta: "key;value;obs" })
 }
 
 test "a note that one place repeats isn't taken for one that all places share" {
@@ -236,20 +227,13 @@ test "a merged file is recognized, whatever the places sent" (odd: Text) {
 
   // The x at each end keeps it from being empty, or a key or a column that has a meaning.
   cell = "\"x{text.replace("\"", "\"\"")}x\""
-  sent = place.parse("""
-    META
-    key;value
-    subunit;{cell}
-    budget;100
-    {cell};{cell}
-    PROJECTS
-    project_id;name;cost;{cell}
-    1;{cell};10;{cell}
-    VOTES
-    voter_id;vote;{cell}
-    {cell};1;{cell}
-    ana;{text}{closing}
-    """)
+  sent = sample_place(
+    cell,
+    projects: "1;{cell};10;{cell}",
+    votes: "{cell};1;{cell}\nana;{text}{closing}",
+    settings: "budget;100\n{cell};{cell}",
+    headers: Headers { projects: "project_id;name;cost;{cell}", votes: "voter_id;vote;{cell}" },
+  )
   city = City([sent])
   slate = Slate(city.listed_costs())
   expect is_merged(render(city, slate, city.election(slate, :local).count()))

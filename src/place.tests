@@ -1,4 +1,4 @@
-import ./samples
+import ./samples { Headers, place_file, sample_place }
 
 // The projects start on line 8.
 fn place_with(
@@ -6,19 +6,7 @@ fn place_with(
   projects: Str = "7;Creche;10\n3;Praça;20",
   votes: Str = "",
 ) -> Place {
-  parse("""
-    META
-    key;value
-    subunit;Centro
-    budget;100
-    {setting}
-    PROJECTS
-    project_id;name;cost
-    {projects}
-    VOTES
-    voter_id;vote
-    {votes}
-    """)
+  sample_place("Centro", projects, votes, "budget;100\n{setting}")
 }
 
 fn marks_of(votes: Str) -> List<Marks> { place_with(votes: votes).slips.map(slip => slip.marks) }
@@ -122,16 +110,17 @@ test "a row that only resembles a heading or the header is still a ballot" {
 }
 
 test "a header is found again with its accents in another case, and its unnamed columns" {
-  file = samples.place_file("Sul", "7;Creche;10", "1;ana;7\n;VOTER_ID;VOTE;;SEÇÃO;")
-  expect parse(file.replace("voter_id;vote", ";voter_id;vote;;seção")) fails Mistake {
+  headers = Headers { votes: ";voter_id;vote;;seção" }
+  votes = "1;ana;7\n;VOTER_ID;VOTE;;SEÇÃO;"
+  expect sample_place("Sul", "7;Creche;10", votes, headers: headers) fails Mistake {
     line: some(11),
     ..,
   }
 }
 
 test "half of a vote or of a cost can't vanish under a column with no name" {
-  file = samples.place_file("Sul", "1;Creche;100\n2;Ponte;5", "1;1;2")
-  expect parse(file.replace("voter_id;vote", "voter_id;vote;;sex")).slips[0].marks
+  headers = Headers { votes: "voter_id;vote;;sex" }
+  expect sample_place("Sul", "1;Creche;100\n2;Ponte;5", "1;1;2", headers: headers).slips[0].marks
     == :spoiled(:unreadable("it has a cell under a column with no name"))
   expect parse_listings(
     sheet.lines("project_id;cost;;name\n1;100;50;Creche"),
@@ -144,8 +133,7 @@ test "a DOS end-of-file mark is neither a voter nor part of a vote" {
 }
 
 test "a DOS end-of-file mark changes nothing, wherever it is in a file of plain ASCII" {
-  file =
-    samples.place_file("Sul", "7;\"Creche\";10", "ana;7\r\n;;\nbia\n", "budget;100\nnum_votes;2")
+  file = place_file("Sul", "7;\"Creche\";10", "ana;7\r\n;;\nbia\n", "budget;100\nnum_votes;2")
   plain = parse(file)
   for at in 0..=file.size {
     var marked = parse("{file[..at]}\u{1a}{file[at..]}")

@@ -3,17 +3,31 @@ import ./catalog
 import ./city { City }
 import ./place { Names, Place }
 
-pub fn place_file(name: Str, projects: Str, votes: Str = "", settings: Str = "budget;100") -> Text {
+// The header row of each section of a place's file.
+pub data Headers {
+  meta: Text = "key;value",
+  projects: Text = "project_id;name;cost",
+  votes: Text = "voter_id;vote",
+}
+
+// With one row of settings, the projects start on line 7.
+pub fn place_file(
+  name: Str,
+  projects: Str,
+  votes: Str = "",
+  settings: Str = "budget;100",
+  headers: Headers = Headers {},
+) -> Text {
   """
     META
-    key;value
+    {headers.meta}
     subunit;{name}
     {settings}
     PROJECTS
-    project_id;name;cost
+    {headers.projects}
     {projects}
     VOTES
-    voter_id;vote
+    {headers.votes}
     {votes}
     """
 }
@@ -23,9 +37,10 @@ pub fn sample_place(
   projects: Str,
   votes: Str = "",
   settings: Str = "budget;100",
+  headers: Headers = Headers {},
   names: Names = :distinct,
 ) -> Place {
-  place.parse(place_file(name, projects, votes, settings), names)
+  place.parse(place_file(name, projects, votes, settings, headers), names)
 }
 
 pub fn city_with_catalog(places: [Place], rows: Str) -> City {
