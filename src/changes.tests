@@ -1,9 +1,9 @@
-import ./samples { sample_place }
+import ./samples { sample_place, slate_of }
 import ./sheet { Mistake }
 
 fn after(rows: Str, projects: Str = "1;A;10\n2;B;20\n3;C;30") -> Slate {
   city = City([sample_place("Centro", projects)])
-  var slate = Slate(city.listed_costs())
+  var slate = slate_of(city)
   apply("action;project;into;cost\n{rows}", city, edit slate)
   slate
 }
@@ -44,7 +44,7 @@ test "a row that can't be understood is a mistake" {
 
 test "half of a merged cost can't vanish under a column with no name" {
   city = City([sample_place("Centro", "1;A;10\n2;B;20")])
-  var slate = Slate(city.listed_costs())
+  var slate = slate_of(city)
   expect apply("action;project;into;cost;;note\nmerged;A;B;25;50", city, edit slate) fails Mistake {
     line: some(2),
     ..,

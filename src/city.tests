@@ -1,5 +1,5 @@
 import random
-import ./samples { city_with_catalog, sample_place }
+import ./samples { city_with_catalog, outcome_of, sample_place, slate_of }
 
 fn centro() -> Place { sample_place("Centro", "1;Praça;20\n2;Creche;10", "ana;1") }
 
@@ -12,7 +12,7 @@ test "projects are matched by name, whatever their numbers and the order of the 
   expect city.projects.map(project => project.name) == ["Creche", "Escola", "Praça"]
   expect city.projects[0].sources
     == [Source { place_name: "Centro", number: "2" }, Source { place_name: "Sul", number: "1" }]
-  expect city.election(Slate(city.listed_costs()), :local).ballots == [
+  expect city.election(slate_of(city), :local).ballots == [
     :marked(Voter { roll: 0, id: "ana" }, [2], cents: 2000),
     :marked(Voter { roll: 1, id: "ana" }, [0, 1], cents: 4000),
     :spoiled(:unknown_project("3")),
@@ -21,7 +21,7 @@ test "projects are matched by name, whatever their numbers and the order of the 
 
 test "with citywide ids, a voter can't vote at two places" {
   city = City([centro(), sul()])
-  outcome = city.election(Slate(city.listed_costs()), :citywide).count()
+  outcome = outcome_of(city, voter_ids: :citywide)
   expect outcome.verdicts[..2] == [:counted([2]), :refused(:already_voted)]
 }
 
@@ -116,7 +116,7 @@ test "with citywide ids, a voter's ballot at Água Branca comes before the one a
   agua = sample_place("Água Branca", "1;Creche;10", "ana;1")
   city = City(if each(true, false) { [centro(), agua] } else { [agua, centro()] })
   expect city.places.map(place => place.place_name) == ["Água Branca", "Centro"]
-  expect city.election(Slate(city.listed_costs()), :citywide).count().verdicts
+  expect outcome_of(city, voter_ids: :citywide).verdicts
     == [:counted([0]), :refused(:already_voted)]
 }
 
@@ -132,8 +132,7 @@ test "a soft hyphen doesn't make a second project" {
 test "an id that looks exactly like an earlier one doesn't get a second vote" {
   again = each("\u{202a}joão\u{202c}", "joa\u{303}o")
   city = City([sample_place("Sul", "1;Creche;10", "joão;1\n{again};1")])
-  expect city.election(Slate(city.listed_costs()), :local).count().verdicts
-    == [:counted([0]), :refused(:already_voted)]
+  expect outcome_of(city).verdicts == [:counted([0]), :refused(:already_voted)]
 }
 
 test "huge costs don't overflow" {
@@ -141,8 +140,7 @@ test "huge costs don't overflow" {
   city = City([
     sample_place("Sul", "1;A;{most}\n2;B;{most}", "ana;1,2", "budget;1\nmax_sum_cost;{most}"),
   ])
-  expect city.election(Slate(city.listed_costs()), :local).count().verdicts
-    == [:refused(:outside_limits(:cost_too_high))]
+  expect outcome_of(city).verdicts == [:refused(:outside_limits(:cost_too_high))]
 }
 
 fn names_and_costs(city: City) -> List<Text> {
@@ -186,7 +184,7 @@ test "a ballot is checked at its own place's costs, whatever cost is settled" {
     sample_place("C", "1;Ponte;20,01", "ana;1", settings),
   ]
   city = city_with_catalog(places, "A;1;;{each(0, 15, 99)}")
-  expect city.election(Slate(city.listed_costs()), :local).count().verdicts == [
+  expect outcome_of(city).verdicts == [
     :refused(:outside_limits(:cost_too_low)),
     :counted([0]),
     :refused(:outside_limits(:cost_too_high)),

@@ -1,14 +1,19 @@
 import ./place { Place }
-import ./samples { Headers, city_with_catalog, sample_place }
+import ./samples { Headers, city_with_catalog, outcome_of, sample_place, slate_of }
+
+// Without a slate, the delegates have changed nothing.
+fn file_of(city: City, slate: Slate? = none) -> Text {
+  render(city, slate else slate_of(city), outcome_of(city, slate))
+}
 
 // A is merged into B, and C is withdrawn.
 fn rendered(votes: Str) -> Text {
   projects = "9;A;10\n8;B;20\n7;C;30\n6;\"D;E\";80"
   city = City([sample_place("Sul", projects, votes, "budget;100\nmax_length;2")])
-  var slate = Slate(city.listed_costs())
+  var slate = slate_of(city)
   slate.merge(0, into: 1, cost: 25.50)
   slate.withdraw(2)
-  render(city, slate, city.election(slate, :local).count())
+  file_of(city, slate)
 }
 
 test "the file has every project and every ballot" {
@@ -52,8 +57,7 @@ test "the file has every project and every ballot" {
 test "each limit is written under its own key" {
   settings = "budget;100\nmin_length;2\nmax_length;3\nmin_sum_cost;0,01\nmax_sum_cost;50"
   city = City([sample_place("Sul", "", settings: settings)])
-  slate = Slate([])
-  expect render(city, slate, city.election(slate, :local).count()).contains("""
+  expect file_of(city).contains("""
     min_length_as_cast;2
     max_length_as_cast;3
     min_sum_cost_as_cast;0.01
@@ -67,9 +71,9 @@ fn settings_after_committing(projects: [Size]) -> Text {
   listed = List.filled_by(12, at => "{at};Obra {at.zero_pad(2)};{20 - at}").join("\n")
   settings = "budget;100\nmax_sum_cost;50\ncommitted;no\narea;3"
   city = City([sample_place("Sul", listed, settings: settings)])
-  var slate = Slate(city.listed_costs())
+  var slate = slate_of(city)
   for project in projects { slate.commit(project) }
-  file = render(city, slate, city.election(slate, :local).count())
+  file = file_of(city, slate)
   expect is_merged(file)
   file.cut_text("\nPROJECTS\n").0.cut_text("min_length_as_cast;1\n").1 else panic("it's always set")
 }
@@ -133,9 +137,7 @@ test "other settings and columns are carried over, and never clash with the file
     detailed_place("Norte", "parks", "line"),
     detailed_place("Sul", "leisure", "age"),
   ])
-  slate = Slate(city.listed_costs())
-  file = render(city, slate, city.election(slate, :local).count())
-  expect file.ends_with("""
+  expect file_of(city).ends_with("""
     min_length_as_cast;1
     Centro:clerk;Clerk of Centro
     Centro:rule;unknown
@@ -180,9 +182,7 @@ test "a renamed column doesn't clash with another carried one" {
 
 // Returns the rows below the header of the merged file's META.
 fn written_settings(places: [Place]) -> List<List<Text>> {
-  (city, slate) = (City(places), Slate([]))
-  file = render(city, slate, city.election(slate, :local).count())
-  csv.rows(file.cut_text("\nPROJECTS\n").0, ';')[2..]
+  csv.rows(file_of(City(places)).cut_text("\nPROJECTS\n").0, ';')[2..]
 }
 
 test "a setting that's put under its place's name doesn't take another's key" {
@@ -234,9 +234,7 @@ test "a merged file is recognized, whatever the places sent" (odd: Text) {
     settings: "budget;100\n{cell};{cell}",
     headers: Headers { projects: "project_id;name;cost;{cell}", votes: "voter_id;vote;{cell}" },
   )
-  city = City([sent])
-  slate = Slate(city.listed_costs())
-  expect is_merged(render(city, slate, city.election(slate, :local).count()))
+  expect is_merged(file_of(City([sent])))
 }
 
 test "a merged file that was cut anywhere isn't recognized" {
@@ -266,12 +264,12 @@ test "a merged file isn't recognized with a part lost, added or changed" {
 fn rendered_with_catalog(rows: Str) -> Text {
   sul = sample_place("Sul", "9;D;4\n8;b;2\n7;=X;1\n6;C;3", "ana;9,8")
   city = city_with_catalog([sul, sample_place("Norte", "1;B;2\n2;A;1")], rows)
-  var slate = Slate(city.listed_costs())
+  var slate = slate_of(city)
   position = (city.find_project("B"), city.find_project("C"), city.find_project("D"))
   (some(b), some(c), some(d)) = position else panic("the catalog keeps these names")
   slate.merge(b, into: c, cost: 50)
   slate.withdraw(d)
-  render(city, slate, city.election(slate, :local).count())
+  file_of(city, slate)
 }
 
 fn catalog_section(rows: Str) -> List<List<Text>> {

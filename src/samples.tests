@@ -1,7 +1,9 @@
-// Builds input files for the other tests.
+// Builds input files, places and counts for the other tests.
 import ./catalog
-import ./city { City }
+import ./city { City, VoterIds }
+import ./election { Outcome }
 import ./place { Names, Place }
+import ./slate { Slate }
 
 // The header row of each section of a place's file.
 pub data Headers {
@@ -45,4 +47,12 @@ pub fn sample_place(
 
 pub fn city_with_catalog(places: [Place], rows: Str) -> City {
   City(places, catalog.parse("polling_place;project_id;name;cost\n{rows}", places))
+}
+
+// The city's projects before any change by the delegates.
+pub fn slate_of(city: City) -> Slate { Slate(city.listed_costs()) }
+
+// Without a slate, the delegates have changed nothing.
+pub fn outcome_of(city: City, slate: Slate? = none, voter_ids: VoterIds = :local) -> Outcome {
+  city.election(slate else slate_of(city), voter_ids).count()
 }

@@ -1,15 +1,13 @@
-import ./samples { sample_place }
+import ./samples { outcome_of, sample_place, slate_of }
 
-fn summary_of(city: City, slate: Slate) -> Text {
-  render(city, slate, city.election(slate, :local).count())
-}
+fn summary_of(city: City, slate: Slate) -> Text { render(city, slate, outcome_of(city, slate)) }
 
 test "the summary says why each project was or wasn't funded" {
   city = City([
     sample_place("Centro", "1;Praça;60\n2;Creche;50", "a;1,2\nb;1\nc;9"),
     sample_place("Sul", "1;Ponte;1\n2;Praça;60"),
   ])
-  expect summary_of(city, Slate(city.listed_costs())) == """
+  expect summary_of(city, slate_of(city)) == """
     Centro has no num_votes. Ballots read: 3
     Sul has no num_votes. Ballots read: 0
     Project  Places  Votes      Cost  Result
@@ -29,7 +27,7 @@ test "the summary shows a project that one of several places spells differently"
     sample_place(name, projects, settings: "budget;100\nnum_votes;0")
   }))
 
-  expect summary_of(city, Slate(city.listed_costs())).starts_with("""
+  expect summary_of(city, slate_of(city)).starts_with("""
     Same project? Praca / Praça
     Project  Places  Votes     Cost  Result
     Praca    1 of 4      0  R$ 1,00  no votes
@@ -44,7 +42,7 @@ test "each group of names that differ only in accents gets a line, in order of n
     sample_place("Sul", "1;Sé;1\n2;PRAÇA  Um;1\n3;Área;1\n4;Ponte;1", "a;1,2"),
     sample_place("Centro", "1;Sê;1\n2;Praca um;1\n3;se;1\n4;PONTE;1", "a;1"),
   ])
-  expect warnings_of(city, Slate(city.listed_costs())) == """
+  expect warnings_of(city, slate_of(city)) == """
     Centro has no num_votes. Ballots read: 1
     Sul has no num_votes. Ballots read: 1
     Same project? Praca um / PRAÇA  Um
@@ -60,7 +58,7 @@ test "whatever the list does, a whole group is named unless its votes all go the
 ) {
   projects = "1;Ponte;1\n2;Praca;1\n3;Praça;1\n4;Se;1\n5;Sé;1\n6;Sê;1"
   city = City([sample_place("Sul", projects, settings: "budget;100\nnum_votes;0")])
-  var slate = Slate(city.listed_costs())
+  var slate = slate_of(city)
   for (project, into) in steps {
     if not slate.is_standing(project) { continue }
     match into {
@@ -84,5 +82,5 @@ test "names that differ in more than accents get no warning" {
   other = each("Olho d’Agua", "Olho dAgua", "Olhod'Agua", "Olho d'Aguas")
   projects = "1;Olho d'Água;1\n2;{other};1"
   city = City([sample_place("Sul", projects, settings: "budget;100\nnum_votes;0")])
-  expect warnings_of(city, Slate(city.listed_costs())) == ""
+  expect warnings_of(city, slate_of(city)) == ""
 }
