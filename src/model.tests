@@ -146,7 +146,8 @@ pub fn listing_rows(poll: Poll) -> List<List<Text>> {
 
 fn fault_in(poll: Poll, station: Station, vote: Vote) -> Text? {
   match vote.mishap() {
-    some(:stray_quote) => return "its row can't be read: there's text after a cell's closing quote"
+    some(:text_after_quote) =>
+      return "its row can't be read: there's text after a cell's closing quote"
     some(:extra_cell) => return "its row can't be read: it has more cells than the header"
     some(:no_voter_id) => return "it has no voter_id"
     else => {}

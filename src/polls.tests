@@ -39,8 +39,9 @@ pub table Scale | cents: Int {
 
 pub type Notation = point | comma | grouped
 pub type Decision = merge(Work, Work, Digit?) | withdraw(Work) | commit(Work)
-pub type Mishap = blank_row | stray_quote | extra_cell | no_voter_id
+pub type Mishap = blank_row | text_after_quote | extra_cell | no_voter_id
 
+// `luck` decides whether its row has a mishap.
 pub data Vote { voter: Few, marks: (Work?, Work?, Work?), luck: Digit }
 
 // What one place lists and receives, and how it writes its file.
@@ -97,7 +98,17 @@ pub fn Vote.works(self) -> List<Work> { [@marks.0, @marks.1, @marks.2].filter_ma
 // Ids are compared as they're written, so these are four voters.
 pub fn Vote.voter_id(self) -> Str { ["7", "07", "joão", "João"][@voter] }
 
-pub fn Vote.mishap(self) -> Mishap? { Mishap.all.get(@luck - 4) }
+// Six of the ten digits leave a row whole. Those include 0 and 9, since generated numbers lean
+// toward the ends of their range, and most ballots should be readable.
+table mishap_for(luck: Digit) -> Mishap? {
+  4    => :blank_row
+  5    => :text_after_quote
+  6    => :extra_cell
+  7    => :no_voter_id
+  else => none
+}
+
+pub fn Vote.mishap(self) -> Mishap? { mishap_for(@luck) }
 
 pub fn Station.lists(self, work: Work) -> Bool {
   work != 5 and @omitted.0 != work and @omitted.1 != work
@@ -119,7 +130,7 @@ pub fn Station.row_of(self, vote: Vote) -> Text {
   match vote.mishap() {
     none => "{vote.voter_id()};{numbers}"
     some(:blank_row) => " ;"
-    some(:stray_quote) => "{vote.voter_id()};\"\"\"\"x{numbers}"
+    some(:text_after_quote) => "{vote.voter_id()};\"\"\"\"x{numbers}"
     some(:extra_cell) => "{vote.voter_id()};{numbers};1"
     some(:no_voter_id) => ";{numbers},"
   }
