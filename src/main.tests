@@ -6,6 +6,7 @@ import server/scenarios {
   run_command, write_file,
 }
 import unicode
+import ./command/merged { Merged }
 import ./disguises
 import ./model
 import ./polls { Poll }
@@ -28,31 +29,14 @@ const expected_summary = """
   """
 
 // What an earlier count left in the file named out.
-const earlier = """
-  META
-  key;value
-  polling_places;Sul
-  vote_type;approval
-  rule;greedy
-  budget;100.00
-  funded_cost;100.00
-  num_projects;2
-  num_votes;1
-  num_refused;0
-  min_length_as_cast;1
-  PROJECTS
-  project_id;name;cost;votes;selected;listed_as
-  2;Ponte;100.00;1;1;Sul:2
-  1;Creche;100.00;0;0;Sul:1
-  CHANGES
-  project_id;name;cost;action;into;listed_as
-  VOTES
-  polling_place;line;voter_id;vote
-  Sul;12;1;2
-  REFUSED
-  polling_place;line;voter_id;reason;as_sent
-
-  """
+const earlier = Merged {
+  places: "Sul",
+  projects: """
+    2;Ponte;100.00;1;1;Sul:2
+    1;Creche;100.00;0;0;Sul:1
+    """,
+  votes: "Sul;12;1;2",
+}.file()
 
 fn with_tool(scene: fn()) {
   files: [(Str, [u8])] = [
@@ -343,34 +327,19 @@ test "wherever a stray section starts among the ballots, the run stops there" (
 const two_projects = "1;Creche;100\n2;Ponte;100"
 
 test "a count that's printed or saved names the place without num_votes" with scenarios {
-  merged = """
-    META
-    key;value
-    polling_places;Centro,Sul
-    vote_type;approval
-    rule;greedy
-    budget;100.00
-    funded_cost;100.00
-    num_projects;2
-    num_votes;3
-    num_refused;1
-    min_length_as_cast;1
-    PROJECTS
-    project_id;name;cost;votes;selected;listed_as
-    1;Creche;100.00;2;1;Centro:1,Sul:1
-    2;Ponte;100.00;1;0;Centro:2,Sul:2
-    CHANGES
-    project_id;name;cost;action;into;listed_as
-    VOTES
-    polling_place;line;voter_id;vote
-    Centro;11;1;1
-    Centro;12;2;1
-    Sul;12;1;2
-    REFUSED
-    polling_place;line;voter_id;reason;as_sent
-    Centro;13;3;its polling place has no project 9;"3;9"
+  merged = Merged {
+    projects: """
+      1;Creche;100.00;2;1;Centro:1,Sul:1
+      2;Ponte;100.00;1;0;Centro:2,Sul:2
+      """,
+    votes: """
+      Centro;11;1;1
+      Centro;12;2;1
+      Sul;12;1;2
+      """,
+    refused: `Centro;13;3;its polling place has no project 9;"3;9"`,
+  }.file()
 
-    """
   with_tool(() => {
     write_file("centro.pb", place_file("Centro", two_projects, "1;1\n2;1\n3;9"))
     write_file("sul.pb", place_file("Sul", two_projects, "1;2", "budget;100\nnum_votes;1"))
@@ -397,37 +366,24 @@ test "unnamed columns, blank ballots and end-of-file marks in one count" with sc
     votes: ";voter_id;vote",
   })
 
-  merged = """
-    META
-    key;value
-    polling_places;Centro,Sul
-    vote_type;approval
-    rule;greedy
-    budget;100.00
-    funded_cost;100.00
-    num_projects;2
-    num_votes;6
-    num_refused;1
-    min_length_as_cast;0
-    PROJECTS
-    project_id;name;cost;votes;selected;listed_as
-    2;Ponte;100.00;2;1;Centro:2,Sul:2
-    1;Creche;100.00;1;0;Centro:1,Sul:1
-    CHANGES
-    project_id;name;cost;action;into;listed_as
-    VOTES
-    polling_place;line;voter_id;vote;sex
-    Centro;14;2;2;F
-    Centro;15;ana;;
-    Centro;16;A17;;
-    Centro;17;107;;
-    Sul;12;1;1;
-    Sul;13;ANA;2;
-    REFUSED
-    polling_place;line;voter_id;reason;as_sent
-    Centro;13;;its row can't be read: it has a cell under a column with no name;"1;1;2"
+  merged = Merged {
+    settings: "min_length_as_cast;0",
+    vote_columns: ";sex",
+    projects: """
+      2;Ponte;100.00;2;1;Centro:2,Sul:2
+      1;Creche;100.00;1;0;Centro:1,Sul:1
+      """,
+    votes: """
+      Centro;14;2;2;F
+      Centro;15;ana;;
+      Centro;16;A17;;
+      Centro;17;107;;
+      Sul;12;1;1;
+      Sul;13;ANA;2;
+      """,
+    refused: `Centro;13;;its row can't be read: it has a cell under a column with no name;"1;1;2"`,
+  }.file()
 
-    """
   with_tool(() => {
     write_file("centro.pb", first)
     write_file("sul.pb", second)
@@ -465,32 +421,15 @@ test "two spellings stay two projects, with a warning" with scenarios {
     result = run_command("centro.pb sul.pb")
     expect result.exit_code == 0
       and result.stderr.contains("\nSame project? Praca / Praça\nProject ")
-    expect result.stdout == """
-      META
-      key;value
-      polling_places;Centro,Sul
-      vote_type;approval
-      rule;greedy
-      budget;100.00
-      funded_cost;80.00
-      num_projects;2
-      num_votes;2
-      num_refused;0
-      min_length_as_cast;1
-      PROJECTS
-      project_id;name;cost;votes;selected;listed_as
-      1;Praca;40.00;1;1;Sul:1
-      2;Praça;40.00;1;1;Centro:1
-      CHANGES
-      project_id;name;cost;action;into;listed_as
-      VOTES
-      polling_place;line;voter_id;vote
-      Centro;10;1;2
-      Sul;10;1;1
-      REFUSED
-      polling_place;line;voter_id;reason;as_sent
-
-      """
+    expect result.stdout
+      == Merged {
+        funded_cost: "80.00",
+        projects: """
+          1;Praca;40.00;1;1;Sul:1
+          2;Praça;40.00;1;1;Centro:1
+          """,
+        votes: "Centro;10;1;2\nSul;10;1;1",
+      }.file()
   })
 }
 
@@ -550,46 +489,35 @@ test "--listings takes none of a count's options" with scenarios {
 
 const catalog_header = "polling_place;project_id;name;cost\n"
 
-const counted_by_catalog = """
-  META
-  key;value
-  polling_places;Centro,Sul
-  vote_type;approval
-  rule;greedy
-  budget;170.00
-  funded_cost;170.00
-  num_projects;4
-  num_votes;7
-  num_refused;1
-  min_length_as_cast;1
-  max_sum_cost_as_cast;100.00
-  PROJECTS
-  project_id;name;cost;votes;selected;listed_as
-  4;Praça;40.00;3;1;Centro:2,Sul:1
-  3;Ponte;60.00;2;1;Centro:3,Sul:3
-  2;Creche do Sul;70.00;2;1;Sul:2
-  1;Creche;100.00;1;0;Centro:1
-  CHANGES
-  project_id;name;cost;action;into;listed_as
-  CATALOG
-  polling_place;project_id;name_as_sent;cost_as_sent;counted_as
-  Sul;1;Praca;40.00;4
-  Sul;2;Creche;70.00;2
-  Sul;3;PONTE;65.00;3
-  VOTES
-  polling_place;line;voter_id;vote
-  Centro;13;1;3,4
-  Centro;14;2;1
-  Centro;15;3;4
-  Sul;14;2;2
-  Sul;15;3;2
-  Sul;16;4;4
-  Sul;17;5;3
-  REFUSED
-  polling_place;line;voter_id;reason;as_sent
-  Sul;13;1;its projects cost more than max_sum_cost;"1;1,3"
-
-  """
+const counted_by_catalog = Merged {
+  budget: "170.00",
+  funded_cost: "170.00",
+  settings: """
+    min_length_as_cast;1
+    max_sum_cost_as_cast;100.00
+    """,
+  projects: """
+    4;Praça;40.00;3;1;Centro:2,Sul:1
+    3;Ponte;60.00;2;1;Centro:3,Sul:3
+    2;Creche do Sul;70.00;2;1;Sul:2
+    1;Creche;100.00;1;0;Centro:1
+    """,
+  catalog: """
+    Sul;1;Praca;40.00;4
+    Sul;2;Creche;70.00;2
+    Sul;3;PONTE;65.00;3
+    """,
+  votes: """
+    Centro;13;1;3,4
+    Centro;14;2;1
+    Centro;15;3;4
+    Sul;14;2;2
+    Sul;15;3;2
+    Sul;16;4;4
+    Sul;17;5;3
+    """,
+  refused: `Sul;13;1;its projects cost more than max_sum_cost;"1;1,3"`,
+}.file()
 
 test "a catalog that was filled in from --listings is applied and recorded" with scenarios {
   filled = """
@@ -613,47 +541,41 @@ test "a catalog that was filled in from --listings is applied and recorded" with
 }
 
 test "the delegates' list goes by the catalog's names and costs" with scenarios {
-  merged = """
-    META
-    key;value
-    polling_places;Centro,Sul
-    vote_type;approval
-    rule;greedy
-    budget;170.00
-    funded_cost;102.00
-    num_projects;2
-    num_votes;5
-    num_refused;3
-    min_length_as_cast;1
-    max_sum_cost_as_cast;100.00
-    PROJECTS
-    project_id;name;cost;votes;selected;listed_as
-    4;Praça;102.00;4;1;Centro:2,Sul:1
-    1;Creche;100.00;1;0;Centro:1
-    CHANGES
-    project_id;name;cost;action;into;listed_as
-    2;Creche do Sul;70.00;withdrawn;;Sul:2
-    3;Ponte;62.00;merged;4;Centro:3,Sul:3
-    CATALOG
-    polling_place;project_id;name_as_sent;cost_as_sent;counted_as
-    Centro;3;Ponte;60.00;3
-    Sul;1;Praca;40.00;4
-    Sul;2;Creche;70.00;2
-    Sul;3;PONTE;65.00;3
-    VOTES
-    polling_place;line;voter_id;vote
-    Centro;13;1;4
-    Centro;14;2;1
-    Centro;15;3;4
-    Sul;16;4;4
-    Sul;17;5;4
-    REFUSED
-    polling_place;line;voter_id;reason;as_sent
-    Sul;13;1;its projects cost more than max_sum_cost;"1;1,3"
-    Sul;14;2;all of its projects were withdrawn;"2;2"
-    Sul;15;3;all of its projects were withdrawn;"3;2"
+  merged = Merged {
+    budget: "170.00",
+    funded_cost: "102.00",
+    settings: """
+      min_length_as_cast;1
+      max_sum_cost_as_cast;100.00
+      """,
+    projects: """
+      4;Praça;102.00;4;1;Centro:2,Sul:1
+      1;Creche;100.00;1;0;Centro:1
+      """,
+    changes: """
+      2;Creche do Sul;70.00;withdrawn;;Sul:2
+      3;Ponte;62.00;merged;4;Centro:3,Sul:3
+      """,
+    catalog: """
+      Centro;3;Ponte;60.00;3
+      Sul;1;Praca;40.00;4
+      Sul;2;Creche;70.00;2
+      Sul;3;PONTE;65.00;3
+      """,
+    votes: """
+      Centro;13;1;4
+      Centro;14;2;1
+      Centro;15;3;4
+      Sul;16;4;4
+      Sul;17;5;4
+      """,
+    refused: """
+      Sul;13;1;its projects cost more than max_sum_cost;"1;1,3"
+      Sul;14;2;all of its projects were withdrawn;"2;2"
+      Sul;15;3;all of its projects were withdrawn;"3;2"
+      """,
+  }.file()
 
-    """
   with_tool(() => {
     write_two_places()
     write_file("catalog.csv", "{catalog_header}SUL;3;;62\nsul;2;Creche do Sul\nSul;1;PRAÇA;\n")
@@ -671,39 +593,22 @@ test "the delegates' list goes by the catalog's names and costs" with scenarios 
 }
 
 test "a catalog can tell apart a place's two namesakes, and swap two names" with scenarios {
-  merged = """
-    META
-    key;value
-    polling_places;Norte
-    vote_type;approval
-    rule;greedy
-    budget;100.00
-    funded_cost;100.00
-    num_projects;4
-    num_votes;2
-    num_refused;0
-    min_length_as_cast;1
-    PROJECTS
-    project_id;name;cost;votes;selected;listed_as
-    2;Creche do Morro;30.00;2;1;Norte:2
-    4;Quadra;20.00;1;1;Norte:3
-    1;Creche;50.00;1;1;Norte:1
-    3;Ponte;10.00;0;0;Norte:4
-    CHANGES
-    project_id;name;cost;action;into;listed_as
-    CATALOG
-    polling_place;project_id;name_as_sent;cost_as_sent;counted_as
-    Norte;2;Creche;30.00;2
-    Norte;3;Ponte;20.00;4
-    Norte;4;Quadra;10.00;3
-    VOTES
-    polling_place;line;voter_id;vote
-    Norte;13;1;1,2
-    Norte;14;2;2,4
-    REFUSED
-    polling_place;line;voter_id;reason;as_sent
+  merged = Merged {
+    places: "Norte",
+    projects: """
+      2;Creche do Morro;30.00;2;1;Norte:2
+      4;Quadra;20.00;1;1;Norte:3
+      1;Creche;50.00;1;1;Norte:1
+      3;Ponte;10.00;0;0;Norte:4
+      """,
+    catalog: """
+      Norte;2;Creche;30.00;2
+      Norte;3;Ponte;20.00;4
+      Norte;4;Quadra;10.00;3
+      """,
+    votes: "Norte;13;1;1,2\nNorte;14;2;2,4",
+  }.file()
 
-    """
   with_tool(() => {
     projects = "1;Creche;50\n2;Creche;30\n3;Ponte;20\n4;Quadra;10"
     write_file("norte.pb", place_file("Norte", projects, "1;1,2\n2;2,3"))
