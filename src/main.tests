@@ -6,6 +6,10 @@ import server/scenarios {
   run_command, write_file,
 }
 import unicode
+import ./command/inputs {
+  Sent, catalog_header, listings_header, two_projects, write_catalog, write_list, write_place,
+  write_places,
+}
 import ./command/merged { Merged }
 import ./disguises
 import ./model
@@ -317,14 +321,12 @@ test "wherever a stray section starts among the ballots, the run stops there" (
   rows.insert(line - 1, "{start_of_section(edit rng)}\n7;1\n{start_of_section(edit rng)}")
   with_tool(() => {
     write_file("sent", disguises.with_unseen(rows.join("\n"), edit rng))
-    write_file("catalog", catalog_header)
+    write_file("catalog", "{catalog_header}\n")
     result = run_command("sent --out out{catalog_option(poll)}")
     expect result.exit_code == 1 and result.stderr.starts_with("ballot-merge: sent, line {line}: ")
     expect read_file("out") == earlier
   })
 }
-
-const two_projects = "1;Creche;100\n2;Ponte;100"
 
 test "a count that's printed or saved names the place without num_votes" with scenarios {
   merged = Merged {
@@ -341,8 +343,10 @@ test "a count that's printed or saved names the place without num_votes" with sc
   }.file()
 
   with_tool(() => {
-    write_file("centro.pb", place_file("Centro", two_projects, "1;1\n2;1\n3;9"))
-    write_file("sul.pb", place_file("Sul", two_projects, "1;2", "budget;100\nnum_votes;1"))
+    write_places(
+      Sent { votes: "1;1\n2;1\n3;9" },
+      Sent { votes: "1;2", settings: "budget;100\nnum_votes;1" },
+    )
     expect run_command("--out centro.pb sul.pb") == not_replaced("centro.pb")
 
     printed = run_command("centro.pb sul.pb")
@@ -355,16 +359,17 @@ test "a count that's printed or saved names the place without num_votes" with sc
 
 test "unnamed columns, blank ballots and end-of-file marks in one count" with scenarios {
   settings = "budget;100\nmin_length;0"
-  first = place_file(
-    "Centro",
-    two_projects,
-    "1;1;2\n2;2;;F\nana;\nA17;\n107\n\u{1a}",
-    "{settings}\nnum_votes;5",
-    Headers { votes: "voter_id;vote;;sex" },
-  )
-  second = place_file("Sul", two_projects, "0;1;1\n1;ANA;2\u{1a}", settings, Headers {
-    votes: ";voter_id;vote",
-  })
+  first = Sent {
+    votes: "1;1;2\n2;2;;F\nana;\nA17;\n107\n\u{1a}",
+    settings: "{settings}\nnum_votes;5",
+    headers: Headers { votes: "voter_id;vote;;sex" },
+  }
+
+  second = Sent {
+    votes: "0;1;1\n1;ANA;2\u{1a}",
+    settings,
+    headers: Headers { votes: ";voter_id;vote" },
+  }
 
   merged = Merged {
     settings: "min_length_as_cast;0",
@@ -385,8 +390,7 @@ test "unnamed columns, blank ballots and end-of-file marks in one count" with sc
   }.file()
 
   with_tool(() => {
-    write_file("centro.pb", first)
-    write_file("sul.pb", second)
+    write_places(first, second)
     result = run_command("centro.pb sul.pb")
     expect result.exit_code == 0 and result.stdout == merged
     expect result.stderr.starts_with("Sul has no num_votes. Ballots read: 2\nProject ")
@@ -395,29 +399,23 @@ test "unnamed columns, blank ballots and end-of-file marks in one count" with sc
 
 test "a stray section or a split cost stops the run at its line" with scenarios {
   stray = "this seems to start another section, whose rows can't be counted"
-  (file, message) = each(
-    (place_file("Centro", two_projects, "1;1\nVOTOS NÃO VÁLIDOS;\n2;2\n3;2"), "line 12: {stray}"),
+  (sent, message) = each(
+    (Sent { votes: "1;1\nVOTOS NÃO VÁLIDOS;\n2;2\n3;2" }, "line 12: {stray}"),
+    (Sent { votes: "1;1\nAnulados\nVoter_ID;Vote\n2;2\n3;2" }, "line 13: {stray}"),
     (
-      place_file("Centro", two_projects, "1;1\nAnulados\nVoter_ID;Vote\n2;2\n3;2"),
-      "line 13: {stray}",
-    ),
-    (
-      place_file("Centro", "1;100;50;Creche", "1;1", headers: Headers {
-        projects: "project_id;cost;;name",
-      }),
+      Sent { projects: "1;100;50;Creche", headers: Headers { projects: "project_id;cost;;name" } },
       "line 7: it has a cell under a column with no name",
     ),
   )
   with_tool(() => {
-    write_file("centro.pb", file)
+    write_place("centro.pb", "Centro", sent)
     expect run_command("centro.pb") == failed(1, "centro.pb, {message}")
   })
 }
 
 test "two spellings stay two projects, with a warning" with scenarios {
   with_tool(() => {
-    write_file("centro.pb", place_file("Centro", "1;Praça;40", "1;1"))
-    write_file("sul.pb", place_file("Sul", "1;Praca;40", "1;1"))
+    write_places(Sent { projects: "1;Praça;40" }, Sent { projects: "1;Praca;40" })
     result = run_command("centro.pb sul.pb")
     expect result.exit_code == 0
       and result.stderr.contains("\nSame project? Praca / Praça\nProject ")
@@ -434,16 +432,16 @@ test "two spellings stay two projects, with a warning" with scenarios {
 }
 
 // These differ on a spelling and a cost, and each has a Creche of its own.
-fn write_two_places() {
-  settings = "budget;170\nmax_sum_cost;100"
-  write_file(
-    "centro.pb",
-    place_file("Centro", "1;Creche;100\n2;Praça;40\n3;Ponte;60", "1;2,3\n2;1\n3;2", settings),
-  )
-  write_file(
-    "sul.pb",
-    place_file("Sul", "1;Praca;40\n2;Creche;70\n3;PONTE;65", "1;1,3\n2;2\n3;2\n4;1\n5;3", settings),
-  )
+const disputed_centro = Sent {
+  projects: "1;Creche;100\n2;Praça;40\n3;Ponte;60",
+  votes: "1;2,3\n2;1\n3;2",
+  settings: "budget;170\nmax_sum_cost;100",
+}
+
+const disputed_sul = Sent {
+  projects: "1;Praca;40\n2;Creche;70\n3;PONTE;65",
+  votes: "1;1,3\n2;2\n3;2\n4;1\n5;3",
+  settings: disputed_centro.settings,
 }
 
 test "--listings prints a catalog to start from, though the costs disagree" with scenarios {
@@ -458,7 +456,7 @@ test "--listings prints a catalog to start from, though the costs disagree" with
 
     """
   with_tool(() => {
-    write_two_places()
+    write_places(disputed_centro, disputed_sul)
     expect run_command("sul.pb centro.pb --listings") == CommandResult { stdout }
   })
 }
@@ -466,13 +464,13 @@ test "--listings prints a catalog to start from, though the costs disagree" with
 test "a name that's listed twice stops a count but not --listings, unlike other mistakes"
     with scenarios {
   with_tool(() => {
-    write_file("twice", place_file("Sul", "1;Creche;1\n2;CRECHE;2"))
+    write_place("twice", "Sul", Sent { projects: "1;Creche;1\n2;CRECHE;2", votes: "" })
     expect run_command("twice") == failed(1, "twice, line 8: two projects are named \"CRECHE\"")
     expect run_command("twice --listings").exit_code == 0
     expect run_command("twice twice --listings")
       == failed(1, "two files are from the polling place Sul")
 
-    write_file("twice", place_file("Sul", "1;Creche;1\n1;Ponte;2"))
+    write_place("twice", "Sul", Sent { projects: "1;Creche;1\n1;Ponte;2", votes: "" })
     expect run_command("twice --listings")
       == failed(1, "twice, line 8: two projects have the number 1")
   })
@@ -486,8 +484,6 @@ test "--listings takes none of a count's options" with scenarios {
     expect read_file("out") == earlier
   })
 }
-
-const catalog_header = "polling_place;project_id;name;cost\n"
 
 const counted_by_catalog = Merged {
   budget: "170.00",
@@ -531,7 +527,7 @@ test "a catalog that was filled in from --listings is applied and recorded" with
 
     """
   with_tool(() => {
-    write_two_places()
+    write_places(disputed_centro, disputed_sul)
     write_file("catalog.csv", filled)
     result = run_command("centro.pb sul.pb --catalog catalog.csv")
     expect result.exit_code == 0 and result.stdout == counted_by_catalog
@@ -577,14 +573,11 @@ test "the delegates' list goes by the catalog's names and costs" with scenarios 
   }.file()
 
   with_tool(() => {
-    write_two_places()
-    write_file("catalog.csv", "{catalog_header}SUL;3;;62\nsul;2;Creche do Sul\nSul;1;PRAÇA;\n")
-    write_file(
-      "changes.csv",
-      "action;project;into;cost\nmerged;Ponte;Praça\nwithdrawn;Creche do Sul\n",
-    )
+    write_places(disputed_centro, disputed_sul)
+    write_catalog("SUL;3;;62\nsul;2;Creche do Sul\nSul;1;PRAÇA;\n")
+    write_list("merged;Ponte;Praça\nwithdrawn;Creche do Sul")
     write_file("merged.csv", each(counted_by_catalog, earlier))
-    command = "sul.pb centro.pb --changes changes.csv --catalog catalog.csv"
+    command = "sul.pb centro.pb --changes list.csv --catalog catalog.csv"
     printed = run_command(command)
     expect printed.exit_code == 0 and printed.stdout == merged
     expect run_command("{command} --out merged.csv") == CommandResult { stderr: printed.stderr }
@@ -611,9 +604,8 @@ test "a catalog can tell apart a place's two namesakes, and swap two names" with
 
   with_tool(() => {
     projects = "1;Creche;50\n2;Creche;30\n3;Ponte;20\n4;Quadra;10"
-    write_file("norte.pb", place_file("Norte", projects, "1;1,2\n2;2,3"))
-    rows = "Norte;2;Creche do Morro;\nNorte;3;Quadra;\nNorte;4;Ponte;\n"
-    write_file("catalog.csv", catalog_header + rows)
+    write_place("norte.pb", "Norte", Sent { projects, votes: "1;1,2\n2;2,3" })
+    write_catalog("Norte;2;Creche do Morro;\nNorte;3;Quadra;\nNorte;4;Ponte;\n")
     result = run_command("norte.pb --catalog catalog.csv")
     expect result.exit_code == 0 and result.stdout == merged
   })
@@ -632,8 +624,8 @@ test "a catalog that's mistaken, or leaves a disagreement, stops the run" with s
     ("Centro;1;;100\n", "\"Ponte\" costs R$ 60,00 in Centro, but R$ 65,00 in Sul"),
   )
   with_tool(() => {
-    write_two_places()
-    write_file("catalog.csv", catalog_header + rows)
+    write_places(disputed_centro, disputed_sul)
+    write_catalog(rows)
     expect run_command("centro.pb sul.pb --catalog catalog.csv") == failed(1, message)
     expect run_command("centro.pb sul.pb --catalog catalog.csv --out out") == failed(1, message)
     expect read_file("out") == earlier
@@ -641,14 +633,14 @@ test "a catalog that's mistaken, or leaves a disagreement, stops the run" with s
 }
 
 test "--out never replaces the catalog, whatever it holds" with scenarios {
-  contents = each(Text(catalog_header), "", earlier)
+  contents = each("{catalog_header}\n", "", earlier)
   with_tool(() => {
     write_file("catalog", contents)
     expect run_command("centro --catalog catalog --out ./catalog")
       == failed(2, "--out would overwrite the input catalog")
     expect read_file("catalog") == contents
 
-    write_file("catalog", catalog_header)
+    write_file("catalog", "{catalog_header}\n")
     expect run_command("centro --out catalog") == not_replaced("catalog")
   })
 }
@@ -656,11 +648,19 @@ test "--out never replaces the catalog, whatever it holds" with scenarios {
 // Counts two places with a budget of 100, where the Creche is behind in votes.
 fn count_with_list(rows: Str, options: Str = "") -> CommandResult {
   settings = "budget;100\nmax_length;2\nunit;Aurora\nnum_votes"
-  first = "1;Praça;40\n2;Creche;50\n3;Ponte;30\n4;Horta;10"
-  write_file("centro.pb", place_file("Centro", first, "1;1,3\n2;1,3\n3;2\n4;1,2,4", "{settings};4"))
-  second = "1;Ponte;30\n2;Praça;40\n3;Muro;20"
-  write_file("sul.pb", place_file("Sul", second, "1;2\n2;1,3\n3;2", "{settings};3"))
-  write_file("list.csv", "action;project;into;cost\n{rows}\n")
+  write_places(
+    Sent {
+      projects: "1;Praça;40\n2;Creche;50\n3;Ponte;30\n4;Horta;10",
+      votes: "1;1,3\n2;1,3\n3;2\n4;1,2,4",
+      settings: "{settings};4",
+    },
+    Sent {
+      projects: "1;Ponte;30\n2;Praça;40\n3;Muro;20",
+      votes: "1;2\n2;1,3\n3;2",
+      settings: "{settings};3",
+    },
+  )
+  write_list(rows)
   run_command("centro.pb sul.pb --changes list.csv{options}")
 }
 
@@ -853,7 +853,7 @@ test "a project is committed by the catalog's name, at its settled cost" with sc
 
     """
   with_tool(() => {
-    write_file("catalog.csv", "{catalog_header}Centro;2;Creche do Centro;40\n")
+    write_catalog("Centro;2;Creche do Centro;40\n")
     result = count_with_list("committed;Creche do Centro", " --catalog catalog.csv")
     expect result.exit_code == 0 and result.stdout == merged
     expect result.stderr.lines()[1].ends_with("R$ 40,00  committed")
@@ -891,15 +891,16 @@ test "no count is made if the committed projects cost more than the budget" with
   })
 }
 
-fn with_noted_votes(votes: Str) -> Text {
-  place_file("Centro", two_projects, votes, headers: Headers { votes: "voter_id;vote;obs" })
-}
-
+const with_obs = Headers { votes: "voter_id;vote;obs" }
 const open_quote = "a quote isn't closed, so close the quote or put the cell on one line"
 
 test "a ballot's note that runs over several lines stops the run" with scenarios {
   with_tool(() => {
-    write_file("centro.pb", with_noted_votes("1;1\n2;1;\"veja:\n901;2\n902;2\nfim\"\n"))
+    write_place("centro.pb", "Centro", Sent {
+      votes: "1;1\n2;1;\"veja:\n901;2\n902;2\nfim\"\n",
+      headers: with_obs,
+    })
+
     expect run_command("centro.pb{each("", " --out out", " --listings")}")
       == failed(1, "centro.pb, line 12: {open_quote}")
     expect read_file("out") == earlier
@@ -908,7 +909,11 @@ test "a ballot's note that runs over several lines stops the run" with scenarios
 
 test "a quote that opens no cell, or is closed on its line, doesn't stop the run" with scenarios {
   with_tool(() => {
-    write_file("centro.pb", with_noted_votes("1;1;tubo de 2\"\n2;1;\"veja: 901;2\"\n3;2;a;b\n"))
+    write_place("centro.pb", "Centro", Sent {
+      votes: "1;1;tubo de 2\"\n2;1;\"veja: 901;2\"\n3;2;a;b\n",
+      headers: with_obs,
+    })
+
     result = run_command("centro.pb")
     expect result.exit_code == 0 and result.stdout.ends_with("""
       VOTES
@@ -964,19 +969,12 @@ test "wherever a cell with line breaks starts, in any input, the run stops there
   })
 }
 
-const listings_header = "polling_place;project_id;name;cost;name_as_sent;cost_as_sent\n"
-
-fn count_with_catalog(sul_projects: Str, sul_votes: Str, rows: Str) -> CommandResult {
-  write_file("centro.pb", place_file("Centro", two_projects, "1;1"))
-  write_file("sul.pb", place_file("Sul", sul_projects, sul_votes))
-  write_file("catalog.csv", listings_header + rows)
-  run_command("centro.pb sul.pb --catalog catalog.csv")
-}
-
 test "a catalog that was made before a place renumbered its projects stops the run" with scenarios {
   rows = "Centro;1;;;Creche;100.00\nSul;1;Creche;;Crece;100.00\n"
   with_tool(() => {
-    expect count_with_catalog("1;Quadra;100\n2;Crece;100", "1;1\n2;1", rows) == failed(
+    write_places(Sent {}, Sent { projects: "1;Quadra;100\n2;Crece;100", votes: "1;1\n2;1" })
+    write_catalog(rows, listings_header)
+    expect run_command("centro.pb sul.pb --catalog catalog.csv") == failed(
       1,
       "catalog.csv, line 3: name_as_sent is \"Crece\", but project 1 of Sul is \"Quadra\"",
     )
@@ -992,7 +990,9 @@ test "name_as_sent may be respaced, escaped or empty, or on a row that changes n
     Sul;2;Ponte;;'+Ponte;100.00
     """
   with_tool(() => {
-    result = count_with_catalog("1;Crece Nova;100\n2;+Ponte;100", "1;1\n2;2", rows)
+    write_places(Sent {}, Sent { projects: "1;Crece Nova;100\n2;+Ponte;100", votes: "1;1\n2;2" })
+    write_catalog(rows, listings_header)
+    result = run_command("centro.pb sul.pb --catalog catalog.csv")
     expect result.exit_code == 0 and result.stdout.contains("""
       1;Creche;100.00;2;1;Centro:1,Sul:1
       2;Ponte;100.00;1;0;Centro:2,Sul:2
@@ -1013,9 +1013,11 @@ test "a project's other spelling is pointed out when the list withdraws one" wit
     ("merged;Praça;Ponte;100\nwithdrawn;Praca", "1;Ponte;100.00;2;1;Centro:2,Sul:2"),
   )
   with_tool(() => {
-    write_file("centro.pb", place_file("Centro", "1;Praça;100\n2;Ponte;100", "1;1\n2;2"))
-    write_file("sul.pb", place_file("Sul", "1;Praca;100\n2;Ponte;100", "1;1\n2;1"))
-    write_file("list.csv", "action;project;into;cost\n{rows}\n")
+    write_places(
+      Sent { projects: "1;Praça;100\n2;Ponte;100", votes: "1;1\n2;2" },
+      Sent { projects: "1;Praca;100\n2;Ponte;100", votes: "1;1\n2;1" },
+    )
+    write_list(rows)
     result = run_command("centro.pb sul.pb --changes list.csv")
     expect result.exit_code == 0 and result.stdout.contains("\n{funded}\n")
     expect result.stderr.contains("\nSame project? Praca / Praça\nProject ")
@@ -1024,9 +1026,9 @@ test "a project's other spelling is pointed out when the list withdraws one" wit
 
 test "a place that's sent again without its accents stops the run" with scenarios {
   with_tool(() => {
-    write_file("a.pb", place_file("São José", two_projects, "1;1"))
-    write_file("b.pb", place_file("Sao Jose Alto", two_projects, "1;1"))
-    write_file("c.pb", place_file("Sao Jose", two_projects, "1;1"))
+    write_place("a.pb", "São José")
+    write_place("b.pb", "Sao Jose Alto")
+    write_place("c.pb", "Sao Jose")
     expect run_command("a.pb b.pb c.pb{each("", " --listings")}")
       == failed(1, "two files are from the polling place Sao Jose, also spelled São José")
   })
@@ -1034,17 +1036,19 @@ test "a place that's sent again without its accents stops the run" with scenario
 
 test "a note in META is carried as a setting of its own" with scenarios {
   shared_rows = "budget;100\nmax_length;2;por eleitor\nunit;Vila Aurora"
-  first = place_file(
-    "Centro",
-    two_projects,
-    "1;1",
-    "{shared_rows};urna reaberta\ncomment;;lacre rompido",
-    Headers { meta: "key;value;obs" },
-  )
-  second = place_file("Sul", two_projects, "1;1,2", shared_rows, Headers { meta: "key;value;Obs" })
+  first = Sent {
+    settings: "{shared_rows};urna reaberta\ncomment;;lacre rompido",
+    headers: Headers { meta: "key;value;obs" },
+  }
+
+  second = Sent {
+    votes: "1;1,2",
+    settings: shared_rows,
+    headers: Headers { meta: "key;value;Obs" },
+  }
+
   with_tool(() => {
-    write_file("centro.pb", first)
-    write_file("sul.pb", second)
+    write_places(first, second)
     result = run_command("centro.pb sul.pb")
     expect result.exit_code == 0 and result.stdout.contains("""
       max_length_as_cast;2
