@@ -1,11 +1,12 @@
 // These tests run the real main on a simulated machine.
 import csv
 import random
+import unicode
 import server/scenarios {
   CommandResult, check_all_or_nothing, check_concurrent, main_host, read_file, read_file_bytes,
   run_command, write_file,
 }
-import unicode
+import ./command/generated { catalog_option, count_rewritten }
 import ./command/inputs {
   Sent, catalog_header, listings_header, two_projects, write_catalog, write_list, write_place,
   write_places,
@@ -32,8 +33,8 @@ const expected_summary = """
 
   """
 
-// What an earlier count left in the file named out.
-const earlier = Merged {
+// What an earlier count saved.
+pub const earlier = Merged {
   places: "Sul",
   projects: """
     2;Ponte;100.00;1;1;Sul:2
@@ -42,7 +43,8 @@ const earlier = Merged {
   votes: "Sul;12;1;2",
 }.file()
 
-fn with_tool(scene: fn()) {
+// The machine starts with the example's files, and with `earlier` in the file named out.
+pub fn with_tool(scene: fn()) {
   files: [(Str, [u8])] = [
     ("centro", centro),
     ("ribeira", ribeira),
@@ -52,7 +54,7 @@ fn with_tool(scene: fn()) {
   scenarios.run(main, autostart: false, files: files, scene)
 }
 
-fn failed(exit_code: u8, message: Str) -> CommandResult {
+pub fn failed(exit_code: u8, message: Str) -> CommandResult {
   CommandResult { exit_code, stderr: "ballot-merge: {message}\n" }
 }
 
@@ -150,84 +152,6 @@ test "whatever fails, the merged file is the old one or the new one" with scenar
 
 test "two runs at once act as if one ran after the other" with scenarios {
   with_tool(() => check_concurrent("centro --out out", "ribeira --out out"))
-}
-
-fn catalog_option(poll: Poll) -> Str {
-  if poll.has_catalog { " --catalog catalog" } else { "" }
-}
-
-// Counts with and without a catalog. The files are named in a random order.
-fn expect_plain_count(drawn: Poll, edit rng: random.Rng) {
-  wanted = Poll { ..drawn, has_catalog: each(false, true) }
-  poll = model.within_budget(wanted)
-  var sites = poll.sites()
-  rng.shuffle(edit sites)
-  with_tool(() => {
-    for site in sites { write_file(site.name, poll.place_file(site)) }
-    write_file("list", model.changes_file(poll))
-    write_file("catalog", model.catalog_file(poll, edit rng))
-
-    files = sites.map(site => site.name).join(" ")
-    expect csv.rows(run_command("{files} --listings").stdout, ';') == model.listing_rows(poll)
-
-    flag = if poll.citywide_ids { " --citywide-ids" } else { "" }
-    options = "{flag}{catalog_option(poll)}"
-    if model.overcommitment(wanted) is some(message) {
-      write_file("costly", model.changes_file(wanted))
-      expect run_command("{files} --changes costly{options}") == failed(1, "costly: {message}")
-    }
-
-    result = run_command("{files} --changes list{options}")
-    expect result.exit_code == 0
-    expect csv.rows(result.stdout, ';') == model.merged_rows(poll)
-    expect result.stderr.starts_with("{model.warnings(poll)}Project ")
-    expect result.stderr.ends_with(model.totals(poll))
-  })
-}
-
-test "the merged file agrees with a plain count" (poll: Poll, seed: u32) with scenarios {
-  var rng = random.new(seed)
-  expect_plain_count(poll, edit rng)
-}
-
-test "a busy election agrees with a plain count" (poll: Poll, seed: u32) with scenarios {
-  var rng = random.new(seed)
-  busy = poll.with_crowd(edit rng)
-  expect_plain_count(busy, edit rng)
-}
-
-// Counts the poll with each of its files passed through `rewrite`.
-fn count_rewritten(poll: Poll, rewrite: fn(Str) -> Text) -> CommandResult {
-  for site in poll.sites() { write_file(site.name, rewrite(poll.place_file(site))) }
-  write_file("list", rewrite(model.changes_file(model.within_budget(poll))))
-  var rng = random.new(0)
-  write_file("catalog", rewrite(model.catalog_file(poll, edit rng)))
-  files = poll.sites().map(site => site.name).join(" ")
-  run_command("{files} --changes list{catalog_option(poll)}")
-}
-
-// Leaves out the refused ballots, whose rows are given just as they were sent.
-fn counted_part(result: CommandResult) -> Text { result.stdout.cut_text("\nREFUSED\n").0 }
-
-test "what can't be seen never changes the count" (poll: Poll, seed: u32) with scenarios {
-  var rng = random.new(seed)
-  busy = poll.with_crowd(edit rng)
-  with_tool(() => {
-    plain = count_rewritten(busy, file => file)
-    disguised = count_rewritten(busy, file => disguises.with_unseen(file, edit rng))
-    expect disguised.exit_code == 0 and disguised.stderr == plain.stderr
-    expect counted_part(disguised) == counted_part(plain)
-  })
-}
-
-test "empty cells and rows never change the count" (poll: Poll, seed: u32) with scenarios {
-  var rng = random.new(seed)
-  busy = poll.with_crowd(edit rng)
-  with_tool(() => {
-    plain = count_rewritten(busy, file => file)
-    padded = count_rewritten(busy, file => disguises.with_empty_cells(file, edit rng))
-    expect padded.exit_code == 0 and padded.stderr == plain.stderr
-  })
 }
 
 fn without_commitments(file: Str) -> Text {
