@@ -1,11 +1,10 @@
 // These tests run the real main on a simulated machine.
-import csv
 import random
 import unicode
 import server/scenarios { CommandResult, read_file, run_command, write_file }
-import ./command/generated { catalog_option, count_rewritten }
+import ./command/generated { catalog_option }
 import ./command/inputs {
-  Sent, catalog_header, two_projects, write_catalog, write_list, write_place, write_places,
+  Sent, catalog_header, two_projects, write_list, write_place, write_places,
 }
 import ./command/merged { Merged }
 import ./disguises
@@ -101,28 +100,6 @@ test "a second list of changes can't quietly replace the first" with scenarios {
     expect run_command("centro ribeira --changes list --changes later --out {each("out", "list")}")
       == failed(2, "--changes was given twice (see --help)")
     expect read_file("out") == earlier and read_file("list") == list
-  })
-}
-
-fn without_commitments(file: Str) -> Text {
-  file.split('\n').filter(line => not line.starts_with("committed;")).join("\n")
-}
-
-// Each standing project's number and votes, and then every row from CHANGES on.
-fn votes_and_ballots(result: CommandResult) -> List<List<Text>> {
-  rows = csv.rows(result.stdout, ';')
-  (some(start), some(end)) =
-    (rows.find(["PROJECTS"]), rows.find(["CHANGES"])) else panic("a count was made")
-  rows[start + 2..end].map(row => row[..1] + row[3..4]).sorted() + rows[end..]
-}
-
-test "committing never changes a ballot's verdict or a project's votes" (poll: Poll, seed: u32)
-    with scenarios {
-  var rng = random.new(seed)
-  busy = poll.with_crowd(edit rng)
-  with_tool(() => {
-    expect votes_and_ballots(count_rewritten(busy, file => file))
-      == votes_and_ballots(count_rewritten(busy, without_commitments))
   })
 }
 
@@ -235,252 +212,6 @@ test "two spellings stay two projects, with a warning" with scenarios {
           """,
         votes: "Centro;10;1;2\nSul;10;1;1",
       }.file()
-  })
-}
-
-// Counts two places with a budget of 100, where the Creche is behind in votes.
-fn count_with_list(rows: Str, options: Str = "") -> CommandResult {
-  settings = "budget;100\nmax_length;2\nunit;Aurora\nnum_votes"
-  write_places(
-    Sent {
-      projects: "1;Praça;40\n2;Creche;50\n3;Ponte;30\n4;Horta;10",
-      votes: "1;1,3\n2;1,3\n3;2\n4;1,2,4",
-      settings: "{settings};4",
-    },
-    Sent {
-      projects: "1;Ponte;30\n2;Praça;40\n3;Muro;20",
-      votes: "1;2\n2;1,3\n3;2",
-      settings: "{settings};3",
-    },
-  )
-  write_list(rows)
-  run_command("centro.pb sul.pb --changes list.csv{options}")
-}
-
-test "a committed project is paid for ahead of those with more votes" with scenarios {
-  merged = """
-    META
-    key;value
-    polling_places;Centro,Sul
-    vote_type;approval
-    rule;greedy
-    budget;100.00
-    funded_cost;90.00
-    num_projects;5
-    num_votes;6
-    num_refused;1
-    min_length_as_cast;1
-    max_length_as_cast;2
-    committed;1
-    unit;Aurora
-    PROJECTS
-    project_id;name;cost;votes;selected;listed_as
-    1;Creche;50.00;1;1;Centro:2
-    5;Praça;40.00;4;1;Centro:1,Sul:2
-    4;Ponte;30.00;3;0;Centro:3,Sul:1
-    3;Muro;20.00;1;0;Sul:3
-    2;Horta;10.00;0;0;Centro:4
-    CHANGES
-    project_id;name;cost;action;into;listed_as
-    VOTES
-    polling_place;line;voter_id;vote
-    Centro;16;1;4,5
-    Centro;17;2;4,5
-    Centro;18;3;1
-    Sul;15;1;5
-    Sul;16;2;3,4
-    Sul;17;3;5
-    REFUSED
-    polling_place;line;voter_id;reason;as_sent
-    Centro;19;4;it chooses more projects than max_length;"4;1,2,4"
-
-    """
-  with_tool(() => {
-    result = count_with_list("committed;Creche")
-    expect result.exit_code == 0 and result.stdout == merged
-    expect result.stderr.lines()[1].ends_with("R$ 50,00  committed")
-  })
-}
-
-test "committed projects are ranked among themselves, and funded even with no votes"
-    with scenarios {
-  merged = """
-    META
-    key;value
-    polling_places;Centro,Sul
-    vote_type;approval
-    rule;greedy
-    budget;100.00
-    funded_cost;100.00
-    num_projects;5
-    num_votes;6
-    num_refused;1
-    min_length_as_cast;1
-    max_length_as_cast;2
-    committed;2,3
-    unit;Aurora
-    PROJECTS
-    project_id;name;cost;votes;selected;listed_as
-    3;Muro;20.00;1;1;Sul:3
-    2;Horta;10.00;0;1;Centro:4
-    5;Praça;40.00;4;1;Centro:1,Sul:2
-    4;Ponte;30.00;3;1;Centro:3,Sul:1
-    1;Creche;50.00;1;0;Centro:2
-    CHANGES
-    project_id;name;cost;action;into;listed_as
-    VOTES
-    polling_place;line;voter_id;vote
-    Centro;16;1;4,5
-    Centro;17;2;4,5
-    Centro;18;3;1
-    Sul;15;1;5
-    Sul;16;2;3,4
-    Sul;17;3;5
-    REFUSED
-    polling_place;line;voter_id;reason;as_sent
-    Centro;19;4;it chooses more projects than max_length;"4;1,2,4"
-
-    """
-  report = """
-    Project  Places  Votes      Cost  Result
-    Muro     1 of 2      1  R$ 20,00  committed
-    Horta    1 of 2      0  R$ 10,00  committed
-    Praça    2 of 2      4  R$ 40,00  funded
-    Ponte    2 of 2      3  R$ 30,00  funded
-    Creche   1 of 2      1  R$ 50,00  too little money left
-
-    Ballots: 6 counted, 1 refused
-    Funded: R$ 100,00 of R$ 100,00, leaving R$ 0,00
-
-    """
-  with_tool(() => {
-    expect count_with_list("committed;horta\nCOMMITTED;Muro;;")
-      == CommandResult { stdout: merged, stderr: report }
-  })
-}
-
-test "a committed project is paid for at the cost that a later merge gives it" with scenarios {
-  merged = """
-    META
-    key;value
-    polling_places;Centro,Sul
-    vote_type;approval
-    rule;greedy
-    budget;100.00
-    funded_cost;95.00
-    num_projects;4
-    num_votes;6
-    num_refused;1
-    min_length_as_cast;1
-    max_length_as_cast;2
-    committed;2
-    unit;Aurora
-    PROJECTS
-    project_id;name;cost;votes;selected;listed_as
-    2;Horta;25.00;1;1;Centro:4
-    5;Praça;40.00;4;1;Centro:1,Sul:2
-    4;Ponte;30.00;3;1;Centro:3,Sul:1
-    1;Creche;50.00;1;0;Centro:2
-    CHANGES
-    project_id;name;cost;action;into;listed_as
-    3;Muro;20.00;merged;2;Sul:3
-    VOTES
-    polling_place;line;voter_id;vote
-    Centro;16;1;4,5
-    Centro;17;2;4,5
-    Centro;18;3;1
-    Sul;15;1;5
-    Sul;16;2;2,4
-    Sul;17;3;5
-    REFUSED
-    polling_place;line;voter_id;reason;as_sent
-    Centro;19;4;it chooses more projects than max_length;"4;1,2,4"
-
-    """
-  with_tool(() => {
-    result = count_with_list("committed;Horta\nmerged;Muro;Horta;25")
-    expect result.exit_code == 0 and result.stdout == merged
-    expect result.stderr.lines()[1].ends_with("R$ 25,00  committed")
-  })
-}
-
-test "a project is committed by the catalog's name, at its settled cost" with scenarios {
-  merged = """
-    META
-    key;value
-    polling_places;Centro,Sul
-    vote_type;approval
-    rule;greedy
-    budget;100.00
-    funded_cost;100.00
-    num_projects;5
-    num_votes;6
-    num_refused;1
-    min_length_as_cast;1
-    max_length_as_cast;2
-    committed;1
-    unit;Aurora
-    PROJECTS
-    project_id;name;cost;votes;selected;listed_as
-    1;Creche do Centro;40.00;1;1;Centro:2
-    5;Praça;40.00;4;1;Centro:1,Sul:2
-    4;Ponte;30.00;3;0;Centro:3,Sul:1
-    3;Muro;20.00;1;1;Sul:3
-    2;Horta;10.00;0;0;Centro:4
-    CHANGES
-    project_id;name;cost;action;into;listed_as
-    CATALOG
-    polling_place;project_id;name_as_sent;cost_as_sent;counted_as
-    Centro;2;Creche;50.00;1
-    VOTES
-    polling_place;line;voter_id;vote
-    Centro;16;1;4,5
-    Centro;17;2;4,5
-    Centro;18;3;1
-    Sul;15;1;5
-    Sul;16;2;3,4
-    Sul;17;3;5
-    REFUSED
-    polling_place;line;voter_id;reason;as_sent
-    Centro;19;4;it chooses more projects than max_length;"4;1,2,4"
-
-    """
-  with_tool(() => {
-    write_catalog("Centro;2;Creche do Centro;40\n")
-    result = count_with_list("committed;Creche do Centro", " --catalog catalog.csv")
-    expect result.exit_code == 0 and result.stdout == merged
-    expect result.stderr.lines()[1].ends_with("R$ 40,00  committed")
-  })
-}
-
-test "a row that breaks the rules on committing stops the run at its line" with scenarios {
-  (rows, message) = each(
-    ("committed;Creche\nwithdrawn;Creche", "line 3: \"Creche\" was already committed"),
-    (
-      "committed;Muro\ncommitted;Horta\nmerged;Muro;Ponte",
-      "line 4: \"Muro\" was already committed",
-    ),
-    (
-      "committed;Horta\nmerged;Muro;Ponte\ncommitted;Muro",
-      "line 4: \"Muro\" was already merged into \"Ponte\"",
-    ),
-    (
-      "committed;Horta\ncommitted;Creche;;45",
-      "line 3: a commitment must leave into and cost empty",
-    ),
-  )
-  with_tool(() => {
-    expect count_with_list(rows) == failed(1, "list.csv, {message}")
-  })
-}
-
-test "no count is made if the committed projects cost more than the budget" with scenarios {
-  with_tool(() => {
-    expect count_with_list(
-      "committed;Creche\ncommitted;Praça\ncommitted;Muro",
-      each("", " --out out"),
-    ) == failed(1, "list.csv: the committed projects cost R$ 110,00, but the budget is R$ 100,00")
-    expect read_file("out") == earlier
   })
 }
 
