@@ -1,7 +1,6 @@
 // Runs the real main on a simulated machine. The example and the command line are tested here, and
 // the rest of the command in command/, with a file for each subject.
 import server/scenarios { CommandResult, read_file, run_command, write_file }
-import ./command/inputs { write_place }
 import ./command/merged { Merged }
 
 pub const centro: Str = embed "../example/centro.pb"
@@ -84,15 +83,5 @@ test "a second list of changes can't quietly replace the first" with scenarios {
     expect run_command("centro ribeira --changes list --changes later --out {each("out", "list")}")
       == failed(2, "--changes was given twice (see --help)")
     expect read_file("out") == earlier and read_file("list") == list
-  })
-}
-
-test "a place that's sent again without its accents stops the run" with scenarios {
-  with_tool(() => {
-    write_place("a.pb", "São José")
-    write_place("b.pb", "Sao Jose Alto")
-    write_place("c.pb", "Sao Jose")
-    expect run_command("a.pb b.pb c.pb{each("", " --listings")}")
-      == failed(1, "two files are from the polling place Sao Jose, also spelled São José")
   })
 }

@@ -3,8 +3,58 @@ import random
 import server/scenarios { CommandResult, read_file, run_command, write_file }
 import ../main { with_tool }
 import ../samples { Headers, place_file }
-import ./inputs { Sent, two_projects, write_places }
-import ./merged
+import ./inputs { Sent, two_projects, write_place, write_places }
+import ./merged { Merged }
+
+test "settings and columns are carried from a spreadsheet's file, in any order" with scenarios {
+  first = Sent {
+    projects: "1;Praça;150000;parques",
+    votes: "ana;1;34",
+    settings: "budget;200000.00\ncountry;Brazil",
+    headers: Headers { projects: "project_id;name;cost;category", votes: "voter_id;vote;age" },
+  }
+
+  second = """
+    \u{feff}VOTES;;;;
+    voter_id;vote;line;;
+    =1+1;7;B;;
+    ;;;;
+    PROJECTS;;;;
+    cost;name;project_id;votes;category
+    "R$ 150.000,00";PRAÇA;7;99;lazer
+    META;;;;
+    key;value;;;
+    subunit;Sul;;;
+    budget;200.000;;;
+    rule;maioria;;;
+    country;Brazil;;;
+
+    """
+  merged = Merged {
+    budget: "200000.00",
+    funded_cost: "150000.00",
+    settings: """
+      min_length_as_cast;1
+      Sul:rule;maioria
+      country;Brazil
+      """,
+    project_columns: ";category",
+    vote_columns: ";age;local_line",
+    projects: "1;Praça;150000.00;2;1;Centro:1,Sul:7;parques | lazer",
+    votes: """
+      Centro;11;ana;1;34;
+      "Sul";"3";"'=1+1";"1";"";"B"
+      """,
+  }.file()
+
+  with_tool(() => {
+    write_place("centro.pb", "Centro", first)
+    write_file("sul.pb", second.replace("\n", "\r\n"))
+    result = run_command("sul.pb centro.pb")
+    expect result.exit_code == 0 and result.stdout == merged
+    expect result.stderr.contains("Funded: R$ 150.000,00 of R$ 200.000,00, leaving R$ 50.000,00")
+  })
+}
 
 test "a note in META is carried as a setting of its own" with scenarios {
   shared_rows = "budget;100\nmax_length;2;por eleitor\nunit;Vila Aurora"

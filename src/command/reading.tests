@@ -66,6 +66,23 @@ test "a stray section or a split cost stops the run at its line" with scenarios 
   })
 }
 
+test "a file with too few ballots, or with one name twice, stops the run" with scenarios {
+  (sent, message) = each(
+    (
+      Sent { projects: "1;Creche;100", votes: "1;1\n2;1", settings: "budget;100\nnum_votes;3" },
+      "centro.pb: num_votes is 3, but the file has 2",
+    ),
+    (
+      Sent { projects: "1;Creche;50\n2;CRECHE;50" },
+      "centro.pb, line 8: two projects are named \"CRECHE\"",
+    ),
+  )
+  with_tool(() => {
+    write_place("centro.pb", "Centro", sent)
+    expect run_command("centro.pb") == failed(1, message)
+  })
+}
+
 const heading_words: [Str] = ["ANULADOS", "NÃO", "VÁLIDOS,", "É", "(EM BRANCO)", "-- X --"]
 
 // Returns a heading in capitals, or the header of VOTES in any case, as a spreadsheet may save it.
