@@ -1,7 +1,8 @@
 // Reads the catalog, which gives listings other names and settles projects' costs.
 import csv
 import ./money { Amount }
-import ./place { Listing, Place, name_key }
+import ./names { name_key }
+import ./place { Listing, Place }
 import ./sheet { Line, Row, Table }
 
 pub type Catalog {

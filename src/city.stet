@@ -1,12 +1,12 @@
 // Puts the polling places together, with one list of projects for them all.
-import text_search
 import ./ballots { Ballot, Voter }
 import ./catalog { Catalog }
 import ./election { Election }
 import ./limits { Limits }
 import ./meta { Meta }
 import ./money { Amount }
-import ./place { Listing, Place, Slip, name_key, unaccented_key }
+import ./names { alphabetical, name_key, rank_of, unaccented_key }
+import ./place { Listing, Place, Slip }
 import ./sheet { Detail }
 import ./slate { Slate }
 
@@ -64,9 +64,6 @@ pub type City {
   }
   // No listing is counted under another name or cost without a record of it.
   claim are_all_recorded(@corrections else [], @sent, @positions_by_place, @projects)
-
-// Names are in order of their letters, and accents only break ties.
-spec fn rank_of(name: Str) -> (Text, Text) { (text_search.fold(name_key(name)), name_key(name)) }
 
 spec fn are_in_order(places: [Place]) -> Bool {
   every later in 0..places.size {
@@ -194,14 +191,6 @@ pub fn sort_and_check(edit places: List<Place>) {
     positions[key] = at
     if at > 0 { check_same_election(places[at - 1].meta, place.meta) }
   }
-}
-
-// Sorts Área before Zona. Accents only decide between names that are otherwise the same.
-pub fn alphabetical(name: Str) -> (Text, Text) {
-  claim result == rank_of(name)
-
-  key = name_key(name)
-  (text_search.fold(key), key)
 }
 
 fn sent_twice(first: Meta, second: Meta) -> Conflict {

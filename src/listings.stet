@@ -1,6 +1,7 @@
 // Writes a catalog to start from, with a row for each project that each polling place lists.
 import ./city
 import ./merged_file { add_row }
+import ./names { alphabetical }
 import ./place { Listing, Place }
 
 const columns: List<Text> = [
@@ -16,7 +17,7 @@ pub fn render(take places: List<Place>) -> Text {
   }
 
   // The sort is stable, so listings of one name stay in order of place and row.
-  rows.sort_by(((_, listing)) => city.alphabetical(listing.name))
+  rows.sort_by(((_, listing)) => alphabetical(listing.name))
 
   var file = ""
   add_row(edit file, columns)

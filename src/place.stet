@@ -3,6 +3,7 @@ import unicode
 import ./ballots { Damage }
 import ./meta { Meta }
 import ./money { Amount }
+import ./names { name_key }
 import ./sheet { Detail, Line, Mistake, Table }
 
 pub data Place { meta: Meta, listings: List<Listing>, slips: List<Slip> }
@@ -126,15 +127,6 @@ fn parse_listings(section: [Line], names: Names) -> List<Listing> {
   }
 
   listings
-}
-
-// Names that differ only in case or spacing have the same key.
-pub fn name_key(name: Str) -> Text { unicode.name_key(unicode.words(name).join(" ")) }
-
-// Names that differ only in accents, case or spacing have the same key.
-pub fn unaccented_key(name: Str) -> Text {
-  apart = unicode.nfd(name_key(name))
-  unicode.split_where(apart, character => unicode.category(character) is :nonspacing_mark).join("")
 }
 
 // Whether this is the ballot on that line, with its voter and its choices, or its true damage.

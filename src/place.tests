@@ -52,26 +52,9 @@ test "a file must have as many rows as it says" {
   expect place_with("num_projects;1") fails Mistake { .. }
 }
 
-test "case and spacing don't tell names apart, but accents do" {
-  expect name_key("PRAÇA\u{a0} da Sé ") == name_key("praça da Se\u{301}")
-  expect name_key("Praça") != name_key("Praca")
-}
-
-test "every word of a name counts, and so do the breaks between them" {
-  expect name_key("Quadra 1 2") != name_key("Quadra 12")
-  street = "Pavimentação e drenagem da Rua Nossa Senhora dos Navegantes, no Morro Alto, trecho"
-  expect name_key("{street} 1") != name_key("{street} 2")
-}
-
 test "a place's own results aren't carried over" {
   section = sheet.lines("project_id;name;cost;votes;score;selected;area\n1;A;1;9;9;1;Sul")
   expect parse_listings(section, :distinct)[0].details == [Detail { name: "area", value: "Sul" }]
-}
-
-test "any kind of space between words is just a space" {
-  space = each("\t", "\u{a0}", "\u{2002}", "\u{2009}", "\u{202f}", "\u{3000}")
-  expect name_key("Rua{space}7") == name_key("Rua 7")
-  expect name_key("Rua {space}7") == name_key("Rua 7")
 }
 
 test "a row that looks blank isn't a ballot, so it can't stand in for a lost one" {

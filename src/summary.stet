@@ -4,7 +4,7 @@ import ./city { City }
 import ./election { Outcome }
 import ./funding { Award, Candidate }
 import ./money
-import ./place { unaccented_key }
+import ./names { unaccented_key }
 import ./slate { Slate }
 
 pub fn render(city: City, slate: Slate, outcome: Outcome) -> Text {
