@@ -42,7 +42,7 @@ pub fn parse(file: [u8], places: [Place]) -> Catalog {
       fail line.mistake("an earlier row is also about project {listing.number} of {place_name}")
     }
 
-    catalog.add_row(row, line, place_name, listing)
+    catalog.apply_row(row, line, place_name, listing)
   }
 
   catalog
@@ -77,7 +77,7 @@ spec fn is_for_another(row: Row, listing: Listing) -> Bool {
     and name_key(csv.unescape_formula(sent)) != name_key(listing.name)
 }
 
-fn Catalog.add_row(edit self, row: Row, line: Line, place_name: Str, listing: Listing) {
+fn Catalog.apply_row(edit self, row: Row, line: Line, place_name: Str, listing: Listing) {
   // A row that was written for another listing changes nothing.
   claim if is_for_another(row, listing) { identical(self, old self) }
 

@@ -1,8 +1,8 @@
 // Writes a catalog to start from, with a row for each project that each polling place lists.
 import ./city
-import ./merged_file { add_row }
 import ./names { alphabetical }
 import ./place { Listing, Place }
+import ./row_writer { add_row }
 
 const columns: List<Text> = [
   "polling_place", "project_id", "name", "cost", "name_as_sent", "cost_as_sent",

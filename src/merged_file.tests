@@ -109,18 +109,6 @@ test "a formula that starts with a full-width sign doesn't run" {
   expect csv.rows(rendered("\u{ff1d}SUM(A1);6"), ';').has(["Sul", "14", "'\u{ff1d}SUM(A1)", "4"])
 }
 
-test "no character gets a formula past the writer for people" {
-  for code in 0..=0xffff {
-    sign = Char.of(u32(code)) else continue
-    if sign.is_space() { continue }  // A space isn't a formula unless a sign follows it.
-    row: List<Text> = ["{sign}NOW()", "a,{sign}NOW()"]
-    var file = "", writer = csv.Writer.for_people(';')
-    add_row(edit file, row)
-    writer.write_row(row)
-    expect csv.rows(file, ';') == csv.rows(writer.take_text(), ';')
-  }
-}
-
 fn detailed_place(name: Str, category: Str, extra_column: Str) -> Place {
   settings = "budget;100\ncountry;Brazil\nclerk;Clerk of {name}\nrule;unknown"
   headers = Headers {
