@@ -1,7 +1,7 @@
 import unicode
-import ./listings
 import ./samples { sample_place }
 import ./sheet { Mistake }
+import ./starter_catalog
 
 fn places() -> List<Place> {
   [
@@ -69,11 +69,11 @@ test "what --listings prints is a catalog that changes nothing, whatever the pla
   text = each(odd.replace("\n", "").replace(",", ""), "=1", "'=1", "@", "-a", "+1", "a;=b", "\"")
   cell = "\"{text.replace("\"", "\"\"")}x\""
   sent = [sample_place(cell, "{cell};{cell};1\n1;Outro;2")]
-  expect parse(listings.render(sent), sent) == Catalog()
+  expect parse(starter_catalog.render(sent), sent) == Catalog()
 
   // Once it's filled in, each name_as_sent is found to be its listing's.
   var filled = ""
-  for at, row in csv.rows(listings.render(sent), ';') {
+  for at, row in csv.rows(starter_catalog.render(sent), ';') {
     csv.add_exact_row(edit filled, if at == 0 { row } else { row[..3] + ["7"] + row[4..] }, ';')
   }
 
@@ -87,7 +87,7 @@ const sent_names: [Str] = [
 
 test "a row that was filled in from --listings is taken just if its listing still has that name" {
   (first, second) = (each(sent_names), each(sent_names))
-  printed = listings.render([sample_place("Sul", "1;{first};5")])
+  printed = starter_catalog.render([sample_place("Sul", "1;{first};5")])
   var rows = csv.rows(printed, ';')
   rows[1][each(2, 3)] = "7"
   rows[1][4] = each(rows[1][4], first, unicode.upper(rows[1][4]).replace(" ", "\u{a0} "))

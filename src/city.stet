@@ -3,10 +3,11 @@ import ./ballots { Ballot, Voter }
 import ./catalog { Catalog }
 import ./election { Election }
 import ./limits { Limits }
+import ./listing { Listing, ListingId, PlacedListing }
 import ./meta { Meta }
 import ./money { Amount }
 import ./names { alphabetical, name_key, rank_of, unaccented_key }
-import ./place { Listing, Place, Slip }
+import ./place { Place, Slip }
 import ./sheet { Detail }
 import ./slate { Slate }
 
@@ -16,14 +17,12 @@ pub data Conflict { message: Text }
 pub data Project {
   name: Text,
   cost: Amount,
-  sources: List<Source> = [],
+  sources: List<ListingId> = [],
   details: Set<Detail> = Set(),
 }
 
-pub data Source { place_name: Text, number: Text }
-
 // A listing, as it was sent, whose project has another name or cost.
-pub data Correction { place_name: Text, listing: Listing, project: Size }
+pub data Correction { sent: PlacedListing, project: Size }
 
 // `place` is a position in the city's places.
 pub data Entry { place: Size, slip: Slip }
@@ -333,7 +332,7 @@ fn match_projects(places: [Place], catalog: Catalog) -> List<Project> {
         fail Conflict { message: "\"{project.name}\" costs {first}, but {second}" }
       }
 
-      project.sources.push(Source { place_name, number: listing.number })
+      project.sources.push(ListingId { place_name, number: listing.number })
       project.details.extend(listing.details)
     }
   }
@@ -363,9 +362,10 @@ spec fn is_recorded(
   project: Size,
   projects: [Project],
 ) -> Bool {
+  sent = PlacedListing { place_name: place.meta.place_name, listing }
   projects.get(project) is some(counted)
     and ((name_key(counted.name) == name_key(listing.name) and counted.cost == listing.cost)
-      or corrections.has(Correction { place_name: place.meta.place_name, listing, project }))
+      or corrections.has(Correction { sent, project }))
 }
 
 spec fn are_all_recorded(
@@ -396,7 +396,8 @@ fn find_corrections(
       project = positions[at][row]
       counted = projects[project]
       if counted.cost != listing.cost or name_key(counted.name) != name_key(listing.name) {
-        corrections.push(Correction { place_name: place.meta.place_name, listing, project })
+        sent = PlacedListing { place_name: place.meta.place_name, listing }
+        corrections.push(Correction { sent, project })
       }
     }
   }

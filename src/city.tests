@@ -10,8 +10,10 @@ fn sul() -> Place {
 test "projects are matched by name, whatever their numbers and the order of the files" {
   city = City(if each(true, false) { [centro(), sul()] } else { [sul(), centro()] })
   expect city.projects.map(project => project.name) == ["Creche", "Escola", "Praça"]
-  expect city.projects[0].sources
-    == [Source { place_name: "Centro", number: "2" }, Source { place_name: "Sul", number: "1" }]
+  expect city.projects[0].sources == [
+    ListingId { place_name: "Centro", number: "2" },
+    ListingId { place_name: "Sul", number: "1" },
+  ]
   expect city.election(slate_of(city), :local).ballots == [
     :marked(Voter { roll: 0, id: "ana" }, [2], cents: 2000),
     :marked(Voter { roll: 1, id: "ana" }, [0, 1], cents: 4000),

@@ -9,11 +9,11 @@ import ./catalog { Catalog }
 import ./changes
 import ./city { City, Conflict, VoterIds }
 import ./funding
-import ./listings
 import ./merged_file
 import ./place { Names, Place }
 import ./sheet { Mistake }
 import ./slate { Slate }
+import ./starter_catalog
 import ./summary
 
 // Combines the polling places' files, and works out which projects are funded.
@@ -129,7 +129,7 @@ fn run(options: Options) {
 
 fn print_listings(files: Files) {
   places = files.map(file => read_place(file, none, :may_repeat))
-  rows = listings.render(places) catch Conflict(conflict) {
+  rows = starter_catalog.render(places) catch Conflict(conflict) {
     fail Failure { trouble: :bad_input, message: conflict.message }
   }
 

@@ -4,6 +4,7 @@ import ./ballots { Refusal, Verdict }
 import ./city { City, Correction, Entry }
 import ./election { Outcome }
 import ./funding { Award, Candidate }
+import ./listing { PlacedListing }
 import ./meta { Meta }
 import ./row_writer { add_row }
 import ./sheet { Detail }
@@ -176,13 +177,13 @@ fn project_row(city: City, project: Size, results: [Text]) -> Row {
 fn catalog_rows(corrections: [Correction]) -> List<Row> {
   claim result.size == corrections.size
   claim every at, row in result {
-    Correction { place_name, listing, project } = corrections[at]
+    Correction { sent: PlacedListing { place_name, listing }, project } = corrections[at]
     row.cells
       == [place_name, listing.number, listing.name, "{listing.cost}", signed_decimal(project + 1)]
   }
 
   corrections.map(correction => {
-    Correction { place_name, listing, project } = correction
+    Correction { sent: PlacedListing { place_name, listing }, project } = correction
     Row { cells: [place_name, listing.number, listing.name, "{listing.cost}", project_id(project)] }
   })
 }

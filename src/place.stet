@@ -1,15 +1,13 @@
 // Reads the file that one polling place sends.
 import unicode
 import ./ballots { Damage }
+import ./listing { Listing }
 import ./meta { Meta }
 import ./money { Amount }
 import ./names { name_key }
 import ./sheet { Detail, Line, Mistake, Table }
 
 pub data Place { meta: Meta, listings: List<Listing>, slips: List<Slip> }
-
-// A project as this place lists it, under its own number.
-pub data Listing { number: Text, name: Text, cost: Amount, details: List<Detail> = [] }
 
 // One row of VOTES, with its line's number and text.
 pub data Slip {
@@ -82,17 +80,17 @@ fn check_count(key: Str, declared: Size?, found: Size) {
   }
 }
 
-spec fn Listing.is_read_from(self, line: Line, rows: Table) -> Bool {
+spec fn is_listed_on(listing: Listing, line: Line, rows: Table) -> Bool {
   rows.row(line) returns row
-    and @number == row.cell("project_id")
-    and @name == row.cell("name")
-    and money.parse(row.cell("cost")) == @cost
+    and listing.number == row.cell("project_id")
+    and listing.name == row.cell("name")
+    and money.parse(row.cell("cost")) == listing.cost
 }
 
 spec fn are_read_from(listings: [Listing], section: [Line], names: Names) -> Bool {
   Table(section, project_columns) returns rows
     and listings.size == section.size - 1
-    and (every at, listing in listings { listing.is_read_from(section[at + 1], rows) })
+    and (every at, listing in listings { is_listed_on(listing, section[at + 1], rows) })
     and listings.all_distinct(listing => listing.number)
     and (names is :may_repeat or listings.all_distinct(listing => name_key(listing.name)))
 }
@@ -104,7 +102,7 @@ fn parse_listings(section: [Line], names: Names) -> List<Listing> {
   var listings = List<Listing>(), numbers = Set<Text>(), keys = Set<Text>()
   for done, line in rows.lines {
     invariant listings.size == done
-    invariant every at, listing in listings { listing.is_read_from(section[at + 1], rows) }
+    invariant every at, listing in listings { is_listed_on(listing, section[at + 1], rows) }
     invariant every listing in listings {
       numbers.has(listing.number) and keys.has(name_key(listing.name))
     }

@@ -1,7 +1,8 @@
-// Writes a catalog to start from, with a row for each project that each polling place lists.
+// Writes what --listings prints, which is a catalog to start from, with a row for each listing.
 import ./city
+import ./listing { PlacedListing }
 import ./names { alphabetical }
-import ./place { Listing, Place }
+import ./place { Place }
 import ./row_writer { add_row }
 
 const columns: List<Text> = [
@@ -11,17 +12,19 @@ const columns: List<Text> = [
 // The places must agree as they must for a count, apart from their projects.
 pub fn render(take places: List<Place>) -> Text {
   city.sort_and_check(edit places)
-  var rows = List<(Text, Listing)>()
+  var rows = List<PlacedListing>()
   for place in places {
-    for listing in place.listings { rows.push((place.meta.place_name, listing)) }
+    for listing in place.listings {
+      rows.push(PlacedListing { place_name: place.meta.place_name, listing })
+    }
   }
 
   // The sort is stable, so listings of one name stay in order of place and row.
-  rows.sort_by(((_, listing)) => alphabetical(listing.name))
+  rows.sort_by(row => alphabetical(row.listing.name))
 
   var file = ""
   add_row(edit file, columns)
-  for (place_name, listing) in rows {
+  for PlacedListing { place_name, listing } in rows {
     add_row(edit file, [place_name, listing.number, "", "", listing.name, "{listing.cost}"])
   }
 
