@@ -1,4 +1,5 @@
 // Puts the polling places together, with one list of projects for them all.
+import ./agreement { Conflict, all_agree, are_in_order, sort_and_check }
 import ./ballots { Ballot, Voter }
 import ./catalog { Catalog }
 import ./election { Election }
@@ -6,13 +7,10 @@ import ./limits { Limits }
 import ./listing { Listing, ListingId, PlacedListing }
 import ./meta { Meta }
 import ./money { Amount }
-import ./names { alphabetical, name_key, rank_of, unaccented_key }
+import ./names { alphabetical, name_key, rank_of }
 import ./place { Place, Slip }
 import ./sheet { Detail }
 import ./slate { Slate }
-
-// The files disagree, and only a person can say which is right.
-pub data Conflict { message: Text }
 
 pub data Project {
   name: Text,
@@ -63,28 +61,6 @@ pub type City {
   }
   // No listing is counted under another name or cost without a record of it.
   claim are_all_recorded(@corrections else [], @sent, @positions_by_place, @projects)
-
-spec fn are_in_order(places: [Place]) -> Bool {
-  every later in 0..places.size {
-    every earlier in 0..later {
-      rank_of(places[earlier].meta.place_name) <= rank_of(places[later].meta.place_name)
-    }
-  }
-}
-
-// Whether these are two different places in the same election.
-spec fn agree(first: Meta, second: Meta) -> Bool {
-  opaque
-  unaccented_key(first.place_name) != unaccented_key(second.place_name)
-    and first.budget == second.budget
-    and first.limits == second.limits
-}
-
-spec fn all_agree(places: [Place]) -> Bool {
-  every later in 0..places.size {
-    every earlier in 0..later { agree(places[earlier].meta, places[later].meta) }
-  }
-}
 
 // The key of the name that a place's listing is counted under.
 spec fn key_of(listing: Listing, place: Place, catalog: Catalog) -> Text {
@@ -164,47 +140,6 @@ pub fn City.new(take places: List<Place>, given: Catalog? = none) -> City {
     costs_by_place,
     sent: proof_only(sent),
     catalog: proof_only(catalog),
-  }
-}
-
-// Sorting ignores more than accents, so two files from one place needn't end up side by side.
-pub fn sort_and_check(edit places: List<Place>) {
-  claim is_permutation(places, old places) and are_in_order(places)
-  claim succeeds == all_agree(places)
-
-  places.sort_by(place => alphabetical(place.meta.place_name))
-  prove are_in_order(places)
-  var positions = Map<Text, Size>()
-  for at, place in places {
-    invariant every later in 0..at {
-      every earlier in 0..later { agree(places[earlier].meta, places[later].meta) }
-    }
-
-    invariant every done in 0..at { positions.has(unaccented_key(places[done].meta.place_name)) }
-    invariant every key, done in positions {
-      done < at and key == unaccented_key(places[done].meta.place_name)
-    }
-
-    key = unaccented_key(place.meta.place_name)
-    if positions.get(key) is some(first) { fail sent_twice(places[first].meta, place.meta) }
-    positions[key] = at
-    if at > 0 { check_same_election(places[at - 1].meta, place.meta) }
-  }
-}
-
-fn sent_twice(first: Meta, second: Meta) -> Conflict {
-  var message = "two files are from the polling place {first.place_name}"
-  if second.place_name != first.place_name { message += ", also spelled {second.place_name}" }
-  Conflict { message }
-}
-
-fn check_same_election(first: Meta, second: Meta) {
-  claim succeeds == (first.budget == second.budget and first.limits == second.limits)
-
-  both = "{first.place_name} and {second.place_name}"
-  if first.budget != second.budget { fail Conflict { message: "{both} have different budgets" } }
-  if first.limits != second.limits {
-    fail Conflict { message: "{both} have different voting limits" }
   }
 }
 

@@ -5,9 +5,10 @@
 import cli
 import io
 import system
+import ./agreement { Conflict }
 import ./catalog { Catalog }
 import ./changes
-import ./city { City, Conflict, VoterIds }
+import ./city { City, VoterIds }
 import ./funding
 import ./merged_file
 import ./place { Names, Place }

@@ -1,5 +1,5 @@
 // Writes what --listings prints, which is a catalog to start from, with a row for each listing.
-import ./city
+import ./agreement
 import ./listing { PlacedListing }
 import ./names { alphabetical }
 import ./place { Place }
@@ -11,7 +11,7 @@ const columns: List<Text> = [
 
 // The places must agree as they must for a count, apart from their projects.
 pub fn render(take places: List<Place>) -> Text {
-  city.sort_and_check(edit places)
+  agreement.sort_and_check(edit places)
   var rows = List<PlacedListing>()
   for place in places {
     for listing in place.listings {

@@ -27,5 +27,5 @@ test "places that disagree on anything but their projects aren't listed" {
   expect render([
     sample_place("Sul", ""),
     sample_place(name, "", settings: settings),
-  ]) fails city.Conflict { .. }
+  ]) fails agreement.Conflict { .. }
 }
