@@ -1,4 +1,6 @@
 import random
+import ./agreement { Conflict }
+import ./listing { ListingId }
 import ./samples { city_with_catalog, outcome_of, sample_place, slate_of }
 
 fn centro() -> Place { sample_place("Centro", "1;Praça;20\n2;Creche;10", "ana;1") }
