@@ -6,8 +6,8 @@ import ./election { Election }
 import ./limits { Limits }
 import ./listing { Listing, PlacedListing }
 import ./matching {
-  Project, are_projects_of, check_names, costs_agree, index_by_name, is_index_of, match_projects,
-  names_differ,
+  Link, Project, are_links_of, are_projects_of, check_names, costs_agree, index_by_name,
+  is_index_of, link_listings, match_projects, names_differ,
 }
 import ./meta { Meta }
 import ./money { Amount }
@@ -34,10 +34,8 @@ pub type City {
   // This is none if there's no catalog.
   pub readonly corrections: List<Correction>?,
   positions_by_name: Map<Text, Size>,
-  // For each place, the citywide position of each project that it lists.
-  positions_by_place: List<List<Size>>,
-  // For each place, the cost that it lists for each of them.
-  costs_by_place: List<List<Amount>>,
+  // For each place, a link for each of its listings.
+  links_by_place: List<List<Link>>,
   // What each place sent and what the catalog said, for claims to compare the rest with.
   pub readonly sent: ProofOnly<List<Place>>,
   pub readonly catalog: ProofOnly<Catalog>,
@@ -49,26 +47,11 @@ pub type City {
   // Each ballot is kept just as it was sent, under its own place.
   claim @entries == entries_of(@sent)
   claim are_projects_of(@projects, @sent, @catalog) and is_index_of(@positions_by_name, @projects)
-  claim @positions_by_place.size == @sent.size and every at, place in @sent {
-    leads_to_own(@positions_by_place[at], place, @projects, @catalog)
-  }
-  claim @costs_by_place.size == @sent.size and every at, place in @sent {
-    @costs_by_place[at] == place.listings.map(listing => listing.cost)
+  claim @links_by_place.size == @sent.size and every at, place in @sent {
+    are_links_of(@links_by_place[at], place, @projects, @catalog)
   }
   // No listing is counted under another name or cost without a record of it.
-  claim are_all_recorded(@corrections else [], @sent, @positions_by_place, @projects)
-
-// Whether each listing's position is that of the project with its resulting name and cost.
-spec fn leads_to_own(
-  positions: [Size],
-  place: Place,
-  projects: [Project],
-  catalog: Catalog,
-) -> Bool {
-  positions.size == place.listings.size and every at, position in positions {
-    position < projects.size and projects[position].matches(place.listings[at], place, catalog)
-  }
-}
+  claim are_all_recorded(@corrections else [], @sent, @links_by_place, @projects)
 
 spec fn entries_of(places: [Place]) -> List<Entry> {
   last = places.last() else return []
@@ -104,13 +87,8 @@ pub fn City.new(take places: List<Place>, given: Catalog? = none) -> City {
 
   projects = match_projects(places, catalog)
   positions_by_name = index_by_name(projects)
-  positions_by_place = places.map(place => place.listings.map(listing => {
-    name = catalog.name_of(place.meta.place_name, listing)
-    positions_by_name.get(name_key(name)) else panic("every listing became a project")
-  }))
-
-  costs_by_place = places.map(place => place.listings.map(listing => listing.cost))
-  corrections = given.map(_ => find_corrections(places, positions_by_place, projects))
+  links_by_place = places.map(place => link_listings(place, catalog, positions_by_name))
+  corrections = given.map(_ => find_corrections(places, links_by_place, projects))
 
   spec sent = places
   entries = gather_slips(places)
@@ -122,8 +100,7 @@ pub fn City.new(take places: List<Place>, given: Catalog? = none) -> City {
     entries,
     corrections,
     positions_by_name,
-    positions_by_place,
-    costs_by_place,
+    links_by_place,
     sent: proof_only(sent),
     catalog: proof_only(catalog),
   }
@@ -146,29 +123,25 @@ spec fn is_recorded(
 spec fn are_all_recorded(
   corrections: [Correction],
   places: [Place],
-  positions: [List<Size>],
+  links: [List<Link>],
   projects: [Project],
 ) -> Bool {
   every at, place in places {
     every row, listing in place.listings {
-      at < positions.size
-        and row < positions[at].size
-        and is_recorded(corrections, listing, place, positions[at][row], projects)
+      at < links.size
+        and row < links[at].size
+        and is_recorded(corrections, listing, place, links[at][row].project, projects)
     }
   }
 }
 
-fn find_corrections(
-  places: [Place],
-  positions: [List<Size>],
-  projects: [Project],
-) -> List<Correction> {
-  claim are_all_recorded(result, places, positions, projects)
+fn find_corrections(places: [Place], links: [List<Link>], projects: [Project]) -> List<Correction> {
+  claim are_all_recorded(result, places, links, projects)
 
   var corrections = List<Correction>()
   for at, place in places {
     for row, listing in place.listings {
-      project = positions[at][row]
+      project = links[at][row].project
       counted = projects[project]
       if counted.cost != listing.cost or name_key(counted.name) != name_key(listing.name) {
         sent = PlacedListing { place_name: place.meta.place_name, listing }
@@ -265,12 +238,11 @@ fn City.ballot(self, entry: Entry, voter_ids: VoterIds) -> Ballot {
         :citywide => 0
       }
 
-      positions = @positions_by_place[entry.place]
-      costs = @costs_by_place[entry.place]
+      links = @links_by_place[entry.place]
       :marked(
         Voter { roll, id: entry.slip.voter_id },
-        listings.map(listing => positions[listing]),
-        listings.sum(listing => i128(costs[listing].units)),
+        listings.map(listing => links[listing].project),
+        listings.sum(listing => i128(links[listing].listed_cost.units)),
       )
     }
   }

@@ -169,3 +169,29 @@ pub fn index_by_name(projects: [Project]) -> Map<Text, Size> {
 
   positions
 }
+
+// What choosing a listing means: a citywide project's position, and the cost that the voter saw.
+pub data Link { project: Size, listed_cost: Amount }
+
+// Whether each listing's link has the listing's own cost, and leads to the project with its
+// resulting name and cost.
+pub spec fn are_links_of(
+  links: [Link],
+  place: Place,
+  projects: [Project],
+  catalog: Catalog,
+) -> Bool {
+  links.size == place.listings.size and every at, link in links {
+    link.listed_cost == place.listings[at].cost
+      and link.project < projects.size
+      and projects[link.project].matches(place.listings[at], place, catalog)
+  }
+}
+
+pub fn link_listings(place: Place, catalog: Catalog, positions: Map<Text, Size>) -> List<Link> {
+  place.listings.map(listing => {
+    name = catalog.name_of(place.meta.place_name, listing)
+    project = positions.get(name_key(name)) else panic("every listing became a project")
+    Link { project, listed_cost: listing.cost }
+  })
+}
