@@ -2,9 +2,10 @@
 import ./agreement { all_agree, are_in_order, sort_and_check }
 import ./ballots { Ballot, Voter }
 import ./catalog { Catalog }
+import ./corrections { Correction, are_all_recorded, find_corrections }
 import ./election { Election }
 import ./limits { Limits }
-import ./listing { Listing, PlacedListing }
+import ./listing { Listing }
 import ./matching {
   Link, Project, are_links_of, are_projects_of, check_names, costs_agree, index_by_name,
   is_index_of, link_listings, match_projects, names_differ,
@@ -14,9 +15,6 @@ import ./money { Amount }
 import ./names { name_key }
 import ./place { Place, Slip }
 import ./slate { Slate }
-
-// A listing, as it was sent, whose project has another name or cost.
-pub data Correction { sent: PlacedListing, project: Size }
 
 // `place` is a position in the city's places.
 pub data Entry { place: Size, slip: Slip }
@@ -31,8 +29,8 @@ pub type City {
   pub readonly places: List<Meta>,
   pub readonly projects: List<Project>,
   pub readonly entries: List<Entry>,
-  // This is none if there's no catalog.
-  pub readonly corrections: List<Correction>?,
+  pub readonly has_catalog: Bool,
+  pub readonly corrections: List<Correction>,
   positions_by_name: Map<Text, Size>,
   // For each place, a link for each of its listings.
   links_by_place: List<List<Link>>,
@@ -43,7 +41,7 @@ pub type City {
   claim @places == @sent.map(place => place.meta)
   claim every place in @places { place.budget == @budget and place.limits == @limits }
   claim are_in_order(@sent) and all_agree(@sent)
-  claim if @corrections is not none { names_differ(@sent, @catalog) }
+  claim if @has_catalog { names_differ(@sent, @catalog) } else { @corrections.is_empty() }
   // Each ballot is kept just as it was sent, under its own place.
   claim @entries == entries_of(@sent)
   claim are_projects_of(@projects, @sent, @catalog) and is_index_of(@positions_by_name, @projects)
@@ -51,7 +49,7 @@ pub type City {
     are_links_of(@links_by_place[at], place, @projects, @catalog)
   }
   // No listing is counted under another name or cost without a record of it.
-  claim are_all_recorded(@corrections else [], @sent, @links_by_place, @projects)
+  claim are_all_recorded(@corrections, @sent, @links_by_place, @projects)
 
 spec fn entries_of(places: [Place]) -> List<Entry> {
   last = places.last() else return []
@@ -68,17 +66,18 @@ pub fn City.new(take places: List<Place>, given: Catalog? = none) -> City {
   claim if succeeds { is_permutation(result.sent, old places) }
   spec rules = given else Catalog()
   claim if succeeds { identical(result.catalog, rules) }
-  claim if succeeds { (result.corrections is none) == (given is none) }
+  claim if succeeds { result.has_catalog == (given is not none) }
   claim succeeds
     == (all_agree(old places)
       and (given is none or names_differ(old places, rules))
       and costs_agree(old places, rules))
 
+  has_catalog = given is not none
   catalog = given else Catalog()
   sort_and_check(edit places)
 
   // With no catalog, a name that's listed twice was refused when its file was read.
-  if given is not none {
+  if has_catalog {
     for place in places { check_names(place, catalog) }
   }
 
@@ -88,7 +87,11 @@ pub fn City.new(take places: List<Place>, given: Catalog? = none) -> City {
   projects = match_projects(places, catalog)
   positions_by_name = index_by_name(projects)
   links_by_place = places.map(place => link_listings(place, catalog, positions_by_name))
-  corrections = given.map(_ => find_corrections(places, links_by_place, projects))
+  corrections: List<Correction> = if has_catalog {
+    find_corrections(places, links_by_place, projects)
+  } else {
+    []
+  }
 
   spec sent = places
   entries = gather_slips(places)
@@ -98,59 +101,13 @@ pub fn City.new(take places: List<Place>, given: Catalog? = none) -> City {
     places: metas,
     projects,
     entries,
+    has_catalog,
     corrections,
     positions_by_name,
     links_by_place,
     sent: proof_only(sent),
     catalog: proof_only(catalog),
   }
-}
-
-// Whether the project has the name and cost that the listing was sent with, or there's a record.
-spec fn is_recorded(
-  corrections: [Correction],
-  listing: Listing,
-  place: Place,
-  project: Size,
-  projects: [Project],
-) -> Bool {
-  sent = PlacedListing { place_name: place.meta.place_name, listing }
-  projects.get(project) is some(counted)
-    and ((name_key(counted.name) == name_key(listing.name) and counted.cost == listing.cost)
-      or corrections.has(Correction { sent, project }))
-}
-
-spec fn are_all_recorded(
-  corrections: [Correction],
-  places: [Place],
-  links: [List<Link>],
-  projects: [Project],
-) -> Bool {
-  every at, place in places {
-    every row, listing in place.listings {
-      at < links.size
-        and row < links[at].size
-        and is_recorded(corrections, listing, place, links[at][row].project, projects)
-    }
-  }
-}
-
-fn find_corrections(places: [Place], links: [List<Link>], projects: [Project]) -> List<Correction> {
-  claim are_all_recorded(result, places, links, projects)
-
-  var corrections = List<Correction>()
-  for at, place in places {
-    for row, listing in place.listings {
-      project = links[at][row].project
-      counted = projects[project]
-      if counted.cost != listing.cost or name_key(counted.name) != name_key(listing.name) {
-        sent = PlacedListing { place_name: place.meta.place_name, listing }
-        corrections.push(Correction { sent, project })
-      }
-    }
-  }
-
-  corrections
 }
 
 fn gather_slips(take places: List<Place>) -> List<Entry> {

@@ -1,7 +1,8 @@
 // Writes the whole election and its outcome as one file, and recognizes such a file.
 import csv
 import ./ballots { Refusal, Verdict }
-import ./city { City, Correction, Entry }
+import ./city { City, Entry }
+import ./corrections { Correction }
 import ./election { Outcome }
 import ./funding { Award, Candidate }
 import ./listing { PlacedListing }
@@ -33,8 +34,8 @@ pub fn render(city: City, slate: Slate, outcome: Outcome) -> Text {
   add_section(edit file, "META", meta_columns, settings.map(cells => Row { cells }))
   add_section(edit file, "PROJECTS", project_columns, project_rows(city, outcome.awards))
   add_section(edit file, "CHANGES", change_columns, change_rows(city, slate))
-  if city.corrections is some(corrections) {
-    add_section(edit file, "CATALOG", catalog_columns, catalog_rows(corrections))
+  if city.has_catalog {
+    add_section(edit file, "CATALOG", catalog_columns, catalog_rows(city.corrections))
   }
 
   add_section(edit file, "VOTES", vote_columns, counted)
