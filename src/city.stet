@@ -1,9 +1,10 @@
 // Puts the polling places together, with one list of projects for them all.
 import ./agreement { all_agree, are_in_order, sort_and_check }
-import ./ballots { Ballot, Voter }
+import ./ballots { Ballot }
 import ./catalog { Catalog }
 import ./corrections { Correction, are_all_recorded, find_corrections }
 import ./election { Election }
+import ./entries { Entry, VoterIds, entries_of, gather_slips }
 import ./limits { Limits }
 import ./listing { Listing }
 import ./matching {
@@ -13,14 +14,8 @@ import ./matching {
 import ./meta { Meta }
 import ./money { Amount }
 import ./names { name_key }
-import ./place { Place, Slip }
+import ./place { Place }
 import ./slate { Slate }
-
-// `place` is a position in the city's places.
-pub data Entry { place: Size, slip: Slip }
-
-// Whether the same voter id at two places is the same person.
-pub type VoterIds = local | citywide
 
 // Places and projects are sorted by name, so that the order of the files can't change the result.
 pub type City {
@@ -50,12 +45,6 @@ pub type City {
   }
   // No listing is counted under another name or cost without a record of it.
   claim are_all_recorded(@corrections, @sent, @links_by_place, @projects)
-
-spec fn entries_of(places: [Place]) -> List<Entry> {
-  last = places.last() else return []
-  at = Size.of(places.size - 1) else return []
-  entries_of(places[..at]) + last.slips.map(slip => Entry { place: at, slip })
-}
 
 pub fn City.new(take places: List<Place>, given: Catalog? = none) -> City {
   require places.size > 0
@@ -108,18 +97,6 @@ pub fn City.new(take places: List<Place>, given: Catalog? = none) -> City {
     sent: proof_only(sent),
     catalog: proof_only(catalog),
   }
-}
-
-fn gather_slips(take places: List<Place>) -> List<Entry> {
-  claim result.size == (old places).sum(place => place.slips.size)
-  claim result == entries_of(old places)
-
-  var entries = List<Entry>()
-  for at, place in take places {
-    for slip in take place.slips { entries.push(Entry { place: at, slip }) }
-  }
-
-  entries
 }
 
 pub fn City.find_project(self, name: Str) -> Size? {
@@ -187,20 +164,5 @@ pub fn City.election(self, take slate: Slate, voter_ids: VoterIds) -> Election {
 fn City.ballot(self, entry: Entry, voter_ids: VoterIds) -> Ballot {
   claim @is_same_ballot(result, entry, voter_ids)
 
-  match entry.slip.marks {
-    :spoiled(damage) => :spoiled(damage)
-    :choices(listings) => {
-      roll = match voter_ids {
-        :local => entry.place
-        :citywide => 0
-      }
-
-      links = @links_by_place[entry.place]
-      :marked(
-        Voter { roll, id: entry.slip.voter_id },
-        listings.map(listing => links[listing].project),
-        listings.sum(listing => i128(links[listing].listed_cost.units)),
-      )
-    }
-  }
+  entry.ballot(@links_by_place[entry.place], voter_ids)
 }

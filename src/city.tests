@@ -1,5 +1,6 @@
 import random
 import ./agreement { Conflict }
+import ./ballots { Voter }
 import ./listing { ListingId }
 import ./samples { city_with_catalog, outcome_of, sample_place, slate_of }
 

@@ -8,7 +8,8 @@ import system
 import ./agreement { Conflict }
 import ./catalog { Catalog }
 import ./changes
-import ./city { City, VoterIds }
+import ./city { City }
+import ./entries { VoterIds }
 import ./funding
 import ./merged_file
 import ./place { Names, Place }

@@ -1,9 +1,10 @@
 // Writes the whole election and its outcome as one file, and recognizes such a file.
 import csv
 import ./ballots { Refusal, Verdict }
-import ./city { City, Entry }
+import ./city { City }
 import ./corrections { Correction }
 import ./election { Outcome }
+import ./entries { Entry }
 import ./funding { Award, Candidate }
 import ./listing { PlacedListing }
 import ./meta { Meta }

@@ -1,7 +1,8 @@
 // Builds input files, places and counts for the other tests.
 import ./catalog
-import ./city { City, VoterIds }
+import ./city { City }
 import ./election { Outcome }
+import ./entries { VoterIds }
 import ./place { Names, Place }
 import ./slate { Slate }
 
