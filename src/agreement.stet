@@ -16,7 +16,6 @@ pub spec fn are_in_order(places: [Place]) -> Bool {
 
 // Whether these are two different places in the same election.
 spec fn agree(first: Meta, second: Meta) -> Bool {
-  opaque
   unaccented_key(first.place_name) != unaccented_key(second.place_name)
     and first.budget == second.budget
     and first.limits == second.limits

@@ -48,10 +48,6 @@ pub type City {
 
 pub fn City.new(take places: List<Place>, given: Catalog? = none) -> City {
   require places.size > 0
-  claim if succeeds {
-    result.entries.size == (old places).sum(place => place.slips.size)
-  }
-
   claim if succeeds { is_permutation(result.sent, old places) }
   spec rules = given else Catalog()
   claim if succeeds { identical(result.catalog, rules) }

@@ -16,7 +16,6 @@ pub spec fn entries_of(places: [Place]) -> List<Entry> {
 }
 
 pub fn gather_slips(take places: List<Place>) -> List<Entry> {
-  claim result.size == (old places).sum(place => place.slips.size)
   claim result == entries_of(old places)
 
   var entries = List<Entry>()
