@@ -11,6 +11,7 @@ import ./changes
 import ./city { City }
 import ./entries { VoterIds }
 import ./funding
+import ./layout
 import ./merged_file
 import ./place { Names, Place }
 import ./sheet { Mistake }
@@ -199,7 +200,7 @@ fn may_write_to(out: cli.File) -> Bool {
       identical(path, out.path())
         and if found is some(stat) and stat.kind is :file and stat.size > 0 {
           any io.File.read_all(opened, _) returned contents {
-            opened.name == path.display() and merged_file.is_merged(contents)
+            opened.name == path.display() and layout.is_merged(contents)
           }
         }
     }
@@ -210,9 +211,9 @@ fn may_write_to(out: cli.File) -> Bool {
   if stat.kind is not :file or stat.size == 0 { return true }
 
   file = io.open(out.path())
-  file.read_exact(0, merged_file.opening.size) is some(start)
-    and start == merged_file.opening.bytes
-    and merged_file.is_merged(file.read_all())
+  file.read_exact(0, layout.opening.size) is some(start)
+    and start == layout.opening.bytes
+    and layout.is_merged(file.read_all())
 }
 
 fn mistake_in(file: cli.File, mistake: Mistake) -> Failure {

@@ -1,11 +1,11 @@
-// Writes the whole election and its outcome as one file, and recognizes such a file.
-import csv
+// Writes the whole election and its outcome as one file.
 import ./ballots { Refusal, Verdict }
 import ./city { City }
 import ./corrections { Correction }
 import ./election { Outcome }
 import ./entries { Entry }
 import ./funding { Award, Candidate }
+import ./layout { FirstKey, Section }
 import ./listing { PlacedListing }
 import ./meta { Meta }
 import ./row_writer { add_row }
@@ -15,43 +15,34 @@ import ./slate { Slate }
 // The cells are for the section's own columns, and the details go in further ones.
 data Row { cells: List<Text>, details: List<Detail> = [] }
 
-const meta_columns: List<Text> = ["key", "value"]
-const project_columns: List<Text> = ["project_id", "name", "cost", "votes", "selected", "listed_as"]
-const change_columns: List<Text> = ["project_id", "name", "cost", "action", "into", "listed_as"]
-
-const catalog_columns: List<Text> = [
-  "polling_place", "project_id", "name_as_sent", "cost_as_sent", "counted_as",
-]
-
-const vote_columns: List<Text> = ["polling_place", "line", "voter_id", "vote"]
-const refusal_columns: List<Text> = ["polling_place", "line", "voter_id", "reason", "as_sent"]
-
 pub fn render(city: City, slate: Slate, outcome: Outcome) -> Text {
   BallotRows { counted, refused } = take ballot_rows(city, outcome.verdicts)
   own_settings = meta_rows(city, outcome)
   settings = own_settings + carried_settings(city.places, own_settings.map(row => row[0]))
 
   var file = ""
-  add_section(edit file, "META", meta_columns, settings.map(cells => Row { cells }))
-  add_section(edit file, "PROJECTS", project_columns, project_rows(city, outcome.awards))
-  add_section(edit file, "CHANGES", change_columns, change_rows(city, slate))
-  if city.has_catalog {
-    add_section(edit file, "CATALOG", catalog_columns, catalog_rows(city.corrections))
+  for section in layout.sections(city.has_catalog) {
+    match section {
+      :meta => add_section(edit file, section, settings.map(cells => Row { cells }))
+      :projects => add_section(edit file, section, project_rows(city, outcome.awards))
+      :changes => add_section(edit file, section, change_rows(city, slate))
+      :catalog => add_section(edit file, section, catalog_rows(city.corrections))
+      :votes => add_section(edit file, section, counted)
+      :refused => add_section(edit file, section, refused)
+    }
   }
 
-  add_section(edit file, "VOTES", vote_columns, counted)
-  add_section(edit file, "REFUSED", refusal_columns, refused)
   file
 }
 
-fn add_section(edit file: Text, heading: Str, columns: [Text], rows: [Row]) {
+fn add_section(edit file: Text, section: Section, rows: [Row]) {
   var carried = Set<Text>()
   for row in rows {
     for detail in row.details { carried.add(detail.name) }
   }
 
-  add_row(edit file, [heading])
-  add_row(edit file, header(columns, carried.keys()))
+  add_row(edit file, [section.heading])
+  add_row(edit file, header(section.columns(), carried.keys()))
   for row in rows { add_row(edit file, row.cells + row.carried_cells(carried)) }
 }
 
@@ -82,21 +73,26 @@ fn Row.carried_cells(self, names: Set<Text>) -> List<Text> {
 // A project's number in the merged file.
 fn project_id(project: Size) -> Text { "{project + 1}" }
 
-fn meta_rows(city: City, outcome: Outcome) -> List<List<Text>> {
-  var rows: List<List<Text>> = [
-    ["polling_places", city.places.map(place => place.place_name).join(",")],
-    ["vote_type", "approval"],
-    ["rule", "greedy"],
-    ["budget", "{city.budget}"],
-    ["funded_cost", "{outcome.funded_cost()}"],
-    ["num_projects", "{outcome.awards.size}"],
-    ["num_votes", "{outcome.counted()}"],
-    ["num_refused", "{outcome.refused()}"],
-  ]
+fn first_value(key: FirstKey, city: City, outcome: Outcome) -> Text {
+  match key {
+    :polling_places => city.places.map(place => place.place_name).join(",")
+    :vote_type => "approval"
+    :rule => "greedy"
+    :budget => "{city.budget}"
+    :funded_cost => "{outcome.funded_cost()}"
+    :num_projects => "{outcome.awards.size}"
+    :num_votes => "{outcome.counted()}"
+    :num_refused => "{outcome.refused()}"
+    :min_length_as_cast => "{city.limits.min_length}"
+  }
+}
 
-  // These have new keys, since a ballot that has been rewritten needn't meet them.
+fn meta_rows(city: City, outcome: Outcome) -> List<List<Text>> {
+  var rows = List<List<Text>>()
+  for key in FirstKey.all { rows.push([key.name, first_value(key, city, outcome)]) }
+
+  // The limits have new keys, since a ballot that has been rewritten needn't meet them.
   limits = city.limits
-  rows.push(["min_length_as_cast", "{limits.min_length}"])
   if limits.max_length is some(most) { rows.push(["max_length_as_cast", "{most}"]) }
   if limits.min_sum_cost > 0 { rows.push(["min_sum_cost_as_cast", "{limits.min_sum_cost}"]) }
   if limits.max_sum_cost is some(most) { rows.push(["max_sum_cost_as_cast", "{most}"]) }
@@ -256,55 +252,4 @@ fn reason(refusal: Refusal) -> Text {
     :already_voted => "its voter had already voted"
     :all_withdrawn => "all of its projects were withdrawn"
   }
-}
-
-// Every merged file starts with this, which rules out most others without reading them whole.
-pub const opening = "META\nkey;value\n"
-
-const layout: List<(Text, List<Text>)> = [
-  ("META", meta_columns),
-  ("PROJECTS", project_columns),
-  ("CHANGES", change_columns),
-  ("CATALOG", catalog_columns),
-  ("VOTES", vote_columns),
-  ("REFUSED", refusal_columns),
-]
-
-const first_keys: List<Text> = [
-  "polling_places", "vote_type", "rule", "budget", "funded_cost", "num_projects", "num_votes",
-  "num_refused", "min_length_as_cast",
-]
-
-// Whether the file is laid out as `render` lays one out, with as many rows as its totals say.
-pub fn is_merged(file: [u8]) -> Bool {
-  text = file.utf8() else return false
-  if not (text.starts_with(opening) and text.ends_with("\n")) { return false }
-
-  var reader = csv.reader_with_blank_lines(text, ';'), width = 0
-  var row_counts = List<Size>(), settings = Map<Text, Text>()
-  while (reader.next() catch _ { return false }) {
-    if reader.row.size == 1 {
-      // A count that had no catalog leaves that section out.
-      if layout.get(row_counts.size)?.0 == "CATALOG" and reader.row[0] != "CATALOG" {
-        row_counts.push(0)
-      }
-
-      (heading, columns) = layout.get(row_counts.size) else return false
-      has_header = reader.row[0] == heading and (reader.next() catch _ { return false })
-      if not has_header or reader.row.first_items(columns.size) != columns { return false }
-      width = reader.row.size
-      row_counts.push(0)
-    } else {
-      if reader.row.size != width { return false }
-      row_counts[row_counts.size - 1] += 1
-      if row_counts.size == 1 { settings[reader.row[0]] = reader.row[1] }
-    }
-  }
-
-  [_, projects, _, _, counted, refused] = row_counts else return false
-  settings.keys().first_items(first_keys.size) == first_keys
-    and not settings.any((key, _) => key.equals_no_case_ascii("subunit"))
-    and settings.get("num_projects") == "{projects}"
-    and settings.get("num_votes") == "{counted}"
-    and settings.get("num_refused") == "{refused}"
 }

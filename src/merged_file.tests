@@ -1,3 +1,5 @@
+import csv
+import ./layout { is_merged }
 import ./place { Place }
 import ./samples { Headers, city_with_catalog, outcome_of, sample_place, slate_of }
 
@@ -185,12 +187,12 @@ fn noted_place(name: Str, rows: Str) -> Place {
 test "a note that one place repeats isn't taken for one that all places share" {
   again = each("urna;;x", "urna (obs);x")
   rows = written_settings([noted_place("A", "urna;;x\n{again}"), noted_place("B", "")])
-  expect rows[first_keys.size..] == [["A:urna (obs)", "x"]]
+  expect rows[FirstKey.all.size..] == [["A:urna (obs)", "x"]]
 }
 
 test "two notes under one key are both kept" {
   rows = written_settings([noted_place("A", "urna;;y\nurna;;x")])
-  expect rows[first_keys.size..] == [["urna (obs)", "x"], ["local_urna (obs)", "y"]]
+  expect rows[FirstKey.all.size..] == [["urna (obs)", "x"], ["local_urna (obs)", "y"]]
 }
 
 test "every setting is kept under a key of its own, whatever the names" {
@@ -284,7 +286,7 @@ test "a merged file with CATALOG is recognized, unless it's cut or that section 
   expect is_merged(whole)
   for end in 0..whole.size { expect not is_merged(whole.bytes[..end]) }
 
-  section = "CATALOG\n{catalog_columns.join(";")}\n"
+  section = "CATALOG\n{Section.catalog.header}\n"
   for heading in ["CHANGES\n", "VOTES\n", "REFUSED\n"] {
     expect not is_merged(whole.replace(heading, section + heading))
     expect is_merged(rendered("ana;9").replace(heading, section + heading))
