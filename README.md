@@ -1,13 +1,20 @@
 # ballot-merge
 
-Combines participatory budgeting files from several polling places, carries the votes across merged
-and withdrawn projects, and works out what gets funded.
+In participatory budgeting, a city's residents vote on which public works to pay for. Each polling
+place sends a file of ballots that uses its own project numbers, and the delegates send a list of the
+projects that they've merged, withdrawn or committed to. `ballot-merge` combines these into one file.
+It checks each ballot against the voting limits, carries the votes across the delegates' changes, and
+funds projects in order of votes while the money lasts.
+
+## Making a count
+Run these commands from the top of this project. The first builds the program, and the second counts
+the two polling places in [example/](example).
 
     stet release -o out/ballot-merge
     out/ballot-merge example/*.pb --changes example/changes.csv --out merged.csv
 
-That builds the program, saves a file like [example/merged.csv](example/merged.csv), and prints this
-on standard error:
+The count saves a file that's the same as [example/merged.csv](example/merged.csv), and prints this
+summary on standard error:
 
     Project                    Places  Votes           Cost  Result
     Asfalto da Rua das Flores  1 of 2      5  R$ 270.000,00  funded
@@ -18,231 +25,154 @@ on standard error:
     Ballots: 7 counted, 4 refused
     Funded: R$ 500.000,00 of R$ 500.000,00, leaving R$ 0,00
 
-Without `--out`, the merged file is printed. Add `--citywide-ids` if a `voter_id` means the same
-person at every polling place, so that nobody is counted at two of them.
-
-`--out` replaces a regular file only if it's empty or is a merged file. A merged file is recognized by
-its layout. It has the sections under [The count](#the-count), with or without `CATALOG`, in that order,
-each with its usual header and with rows as wide as that. Its `META` starts with the program's own nine
-keys, from `polling_places` to `min_length_as_cast`, and has no `subunit`. Its rows match `num_projects`,
-`num_votes` and `num_refused`, and the last one is ended. So one that was cut short, or saved again by
-a spreadsheet with padding or CR LF, is refused too. Remove it, or choose another name.
+Without `--out`, the merged file is printed. `--out` won't replace a file unless it's empty or is an
+earlier merged file. Add `--citywide-ids` if a `voter_id` means the same person at every polling place,
+so that nobody is counted at two of them.
 
 The exit code is 0 if the count was made, even with refused ballots. It's 1 for a mistake in a file
 or files that disagree, 2 for a bad command line, an unreadable file or an `--out` that mustn't be
 replaced, and 3 if the output can't be written.
 
-## A polling place's file
-It's UTF-8, with semicolons between cells and one row on each line, like
-[example/centro.pb](example/centro.pb). Each section has a heading and then a header row.
+### What a polling place sends
+The file is UTF-8, with semicolons between cells and one row on each line. It has three sections, and
+each has a heading and then a header row. A `vote` lists the place's own project numbers.
 
-| Section | Columns |
-|-|-|
-| `META` | `key`, `value` |
-| `PROJECTS` | `project_id`, `name`, `cost` |
-| `VOTES` | `voter_id`, and `vote`, which is project numbers with commas between them |
+    META
+    key;value
+    subunit;Centro
+    budget;500000.00
+    num_votes;2
+    PROJECTS
+    project_id;name;cost
+    1;Creche do Morro Alto;260000.00
+    2;Quadra Coberta;150000.00
+    VOTES
+    voter_id;vote
+    101;1,2
+    102;2
 
 | Key in `META` | Meaning |
 |-|-|
-| `subunit` | The polling place's name. Required. Two files can't name the same place, even with other accents, case or spacing. |
-| `budget` | The whole city's budget. Required. |
-| `min_length`, `max_length` | How many projects a ballot may choose. By default, one or more. |
-| `min_sum_cost`, `max_sum_cost` | What a ballot's projects may cost together. |
-| `num_projects`, `num_votes` | If given, the file must have that many rows. |
+| `subunit` | This is the polling place's name, and is required. |
+| `budget` | This is the whole city's budget, and is required. |
+| `min_length`, `max_length` | These limit how many projects a ballot may choose. By default it's one or more. |
+| `min_sum_cost`, `max_sum_cost` | These limit what a ballot's projects may cost together. |
+| `num_projects`, `num_votes` | If one is given, its section must have that many rows. |
 
-Other settings, and further named columns, are carried into the merged file. In `META`, each filled cell
-under such a column becomes a setting with the key `KEY (COLUMN)`, and is never taken for a limit or a
-count. So under `key;value;obs`, the row `unit;Vila Aurora;urna reaberta` also gives this:
+Amounts can be written as `1234.50`, `1234,50` or `R$ 1.234,50`. Other settings, and further named
+columns, are carried into the merged file. A row that leaves a quote open stops the run, so a cell can't
+have a line break. A section of the place's own, such as `ANULADOS`, stops the run too.
 
-    unit (obs);urna reaberta
+Projects are matched across places by name, ignoring case and extra spaces, but not accents. All the
+files must agree on the budget, the limits and each project's cost. If they spell or price a project
+differently, put that right with [a catalog](#correcting-names-and-costs).
 
-A place without `num_votes` gets a line above the summary's table, so that you can check that its file
-wasn't cut short. The number includes refused ballots.
-
-    Centro has no num_votes. Ballots read: 6
-
-Even with `num_votes`, a cut within the last row can go unnoticed.
-
-Amounts can be written as `1234.50`, `1234,50` or `R$ 1.234,50`.
-
-**A cell can't have a line break,** since that can't be told from a stray quote. A row that leaves a
-quote open stops the run, even a ballot's, and the message gives its file and line. Close the quote, or
-put the cell on one line. A quote within an unquoted cell, as in `tubo de 2"`, opens nothing. The same
-goes for the catalog and the delegates' list.
-
-**A section of a place's own, such as annulled ballots, stops the run.** It's noticed at the first row
-below the header of `VOTES` that repeats that header, in any case, or has only its first cell filled,
-with a letter but no digit and no lower-case letter, as in `ANULADOS`. So a blank ballot from `ANA`
-stops the run too, while `ana;`, `A17;` and `107` are blank ballots. A heading such as `Anulados`, or
-one that isn't in the first cell, goes unnoticed if it has no header below it, and its rows are counted.
-
-**Projects are matched across places by name,** ignoring case and extra spaces. All the files must
-agree on the budget, the limits and each project's cost, unless a catalog settles that cost. If the
-summary shows a project at fewer places than you expect, look for a second spelling of it. Each group
-of projects whose names differ only in accents gets a line above the summary's table, whether or not
-they still stand. It's left out only if the delegates' list withdraws them all, or leaves them all in
-one project.
-
-    Same project? Praca / Praça
-
-## The catalog
-`--catalog FILE` says which listings are the same project, so that you needn't edit what a place sent.
-A row is about what that place listed under that number. Further columns are ignored, except for
-`name_as_sent`.
-
-    polling_place;project_id;name;cost
-    Sul;1;Praça;
-    Sul;2;Creche do Sul;
-    Sul;3;;60,00
-
-- A filled `name` replaces the listing's own, and listings are then matched by name. It's these
-  resulting names that must differ within each place, and that the delegates' list uses.
-- A filled `cost` settles the cost of the listing's whole project, whose listings may then differ. A
-  ballot is still checked against the limits at the costs that its own place listed.
-- If a row has a `name` or a `cost`, a filled `name_as_sent` must be the name that its place lists under
-  that number. That catches a catalog that was made before a place sent its file again. Case and spacing
-  are ignored, and the `'` that `--listings` puts before a formula may be kept or not.
-- The run stops at the first row with an unknown place or number, a wrong `name_as_sent`, a bad amount,
-  a listing that an earlier row had, or a different cost for a project that an earlier row settled.
-  Otherwise the order of the rows doesn't matter.
-
-For a catalog to start from, `--listings` makes no count, and prints a row for each listing with its
-`name_as_sent` and `cost_as_sent`, in order of names and then of places. Costs that disagree and names
-listed twice don't stop it. It takes no other option.
-
-    out/ballot-merge example/*.pb --listings > catalog.csv
-
-## The delegates' list
-It names projects, and is applied from top to bottom.
+### What the delegates send
+Their list names projects, and is applied from top to bottom.
 
     action;project;into;cost
     merged;Drenagem da Rua das Flores;Asfalto da Rua das Flores;270.000,00
     withdrawn;Quadra Coberta
+    committed;Ponte do Córrego
 
-`cost` is what the two cost together. If it's empty, their costs are added.
+A merge's `cost` is what the two projects cost together, and if it's empty their costs are added. A
+committed project has to be built however the vote goes. If the committed projects cost more than the
+budget, no count is made.
 
-A project that has to be built however the vote goes can be committed, with `into` and `cost` empty:
-
-    committed;Creche do Morro Alto
-
-A later row may merge another project into it, and it stays committed at its new cost. No later row may
-commit it again, withdraw it or merge it into another. **If the committed projects cost more than the
-budget** once the whole list is applied, no count is made, and the exit code is 1.
-
-## The count
-Each ballot is checked against the limits as it was cast, and then its votes are carried across the
-changes. Committed projects are paid for first, whatever their votes, and the summary gives their result
-as `committed`. The others are funded in order of votes, and one that doesn't fit in what's left is
-passed over. A tie goes to the cheaper project, and then by name. [NOTES.md](NOTES.md) has the finer rules.
+### What comes out
+Each ballot is checked against the limits as it was cast, at the costs that its own place listed. Its
+votes are then carried across the delegates' changes. The committed projects are paid for first. The
+others that have votes are funded in order of votes, and one that doesn't fit in what's left is passed
+over. A tie goes to the cheaper project, and then to the name that sorts first.
 
 | Section of the merged file | What it lists |
 |-|-|
-| `META` | The settings and totals. If any projects are committed, `committed` has their numbers. |
-| `PROJECTS` | The projects that stand, with citywide numbers, from first to last, so the committed ones lead. `selected` is 1 if funded. |
-| `CHANGES` | The other projects, and where their votes went. |
-| `CATALOG` | Only with `--catalog`: each listing whose own name or cost isn't its project's, before the delegates' changes. `counted_as` is that project's number. |
-| `VOTES` | Each counted ballot, in citywide numbers, with the place and line that it came from. |
-| `REFUSED` | Each other ballot, with the reason and its row as it was sent. |
+| `META` | It has the settings and totals, and under `committed`, the numbers of any committed projects. |
+| `PROJECTS` | It ranks the projects that stand, with citywide numbers. `selected` is 1 if a project is funded. |
+| `CHANGES` | It has the other projects, and says where their votes went. |
+| `CATALOG` | With `--catalog`, it has each listing that's counted under another name or cost, and its project's number. |
+| `VOTES` | It has each counted ballot, in citywide numbers, with the place and line that it came from. |
+| `REFUSED` | It has each other ballot, with the reason and its row as it was sent. |
 
-In a spreadsheet, import the `vote` column as text, or `2,10` may become a number.
+Two kinds of warning can come above the summary's table. The first asks you to check that a file wasn't
+cut short, and the second names projects that differ only in accents. A project that's at fewer places
+than you expect may have a second spelling too.
 
-## What's proved, and what's tested
-These rules are proved for any input, one stage at a time. The proofs don't rule out a crash, and they
-rely on some jobs that are only tested, which are listed at the end. A listing is a project as one
-polling place lists it.
+    Centro has no num_votes. Ballots read: 6
+    Same project? Praca / Praça
 
-**Reading**
-- A place's file is refused if any of its lines is found to leave a quote open.
-- No row of a place's file is lost. Each one that isn't blank is a heading or is in a section.
-- In a row that's read, each filled cell is under a named column, or comes before the first of them.
-- Each row of `PROJECTS` becomes one project, with that row's number, name and cost.
-- Each row of `VOTES` becomes one ballot, with that row's line, voter and project numbers, or else
-  marked as unreadable, as having no voter, or as having a number that its place doesn't list.
-- A ballot's row that's recognized as starting another section stops the run. An unreadable one
-  with no open quote doesn't hold up the rest.
-- A row of the delegates' list merges, withdraws or commits only the project that it names, with any
-  that were merged into that. A merged project costs what the row says, or else the sum of the two.
-- A committed project stays committed. No later row can commit it again, withdraw it or merge it into
-  another.
-- The list is refused if its committed projects cost more than the budget.
-- A row of the catalog renames only its own listing, and settles the cost of only that listing's
-  project. No row changes a cost that's settled.
-- A row of the catalog changes nothing if its `name_as_sent` is filled and isn't its listing's name.
+## Correcting names and costs
+A listing is a project as one polling place lists it. A catalog corrects listings, so that you needn't
+edit what a place sent. `--listings` prints one to start from, with a row for each listing. Fill in
+`name` or `cost` where it's needed, and pass the file to `--catalog`.
 
-**Combining**
-- The files are refused if two name the same place, or differ on the budget, a limit or a cost that
-  isn't settled. With a catalog, they're also refused if a place ends up with one name twice. Otherwise
-  they're combined.
-- There's one citywide project for each name, after the catalog's renaming. Places and projects are in
-  alphabetical order.
-- Each ballot reaches the count once, in order of place and row, with its own voter. Each of its
-  choices becomes the citywide project with the name and cost that its place listed, or that the
-  catalog gave instead.
-- A catalog never changes whether a ballot is within the limits. That goes by its own place's numbers
-  and costs.
-- Each listing whose project has another name or cost is kept for `CATALOG`, with that project. Without
-  a catalog, there's no such listing.
+    out/ballot-merge example/*.pb --listings > catalog.csv
+    out/ballot-merge example/*.pb --catalog catalog.csv --changes example/changes.csv --out merged.csv
 
-**Counting**
-- The funded projects never cost more than the budget.
-- Committed projects are taken first, and then the others, each group in order of votes. A project is
-  funded if it's committed or has a vote, and fits in what's left. No other is. What remains at the end
-  couldn't pay for any unfunded project that has votes.
-- Committing a project changes neither which ballots are counted nor any project's votes.
-- A voter's first ballot within the limits gives exactly one vote to each standing project that it
-  chose, or chose any part of. No other ballot gives any.
-- A project that was withdrawn, or merged into another, gets no votes and no money of its own.
-- Every ballot is either counted or refused for a reason that's true of it. One whose projects were
-  all withdrawn is refused.
-- No `voter_id` is counted twice at one place, or with `--citywide-ids`, in the whole city.
+A filled `name` replaces that listing's own, both for matching and in the delegates' list. A filled `cost`
+settles the cost of the listing's whole project, so its places no longer have to agree on it.
 
-**Writing**
-- Every count that's written is within the city's budget, ranks only projects that stand, and funds
-  every committed project, even one with no votes.
-- Each ballot gets one row, among the counted or the refused, with its own place, line, voter and
-  verdict. A refused one also has its row as it was sent.
-- Each standing project gets one row, with its own number, name, cost, votes and result.
-- Each listing that was kept for `CATALOG` gets one row, with its place, number, name and cost as sent,
-  and its project's number.
-- Each input is checked not to be `--out` before it's read. Nothing is saved once a file has been
-  found to be unreadable or to have a mistake.
-- Nothing is saved until `--out` has been checked. An existing file passes only if it's empty or is
-  recognized as a merged file. Devices, pipes and names such as `/dev/stdout` are exempt. The program
-  has no other way to read or save a file.
+    polling_place;project_id;name;cost;name_as_sent;cost_as_sent
+    Sul;1;Praça;;Praca;40.00
+    Sul;3;;60,00;Ponte;65.00
 
-**Where the proofs stop.** These are only tested:
-- Recognizing an open quote, a heading or a repeated header, splitting a row into cells, finding a
-  column, and reading amounts and `META`.
-- That a well-formed file, list or ballot's row is accepted. The proofs would allow a good ballot to be
-  refused as unreadable.
-- That a file is refused if it doesn't match its `num_votes` or `num_projects`.
-- Telling a merged file from any other, and that `--out` accepts what it should.
-- Which spellings are the same project, place or `voter_id`, and which letter an accented one sorts with.
-- That every row of the delegates' list and of the catalog is applied.
-- That the command passes on `--citywide-ids`, and hands each stage's result to the next. That includes
-  the projects' costs: the budget rules are proved for the costs that the count is given, and it's only
-  tested that those come from the files.
-- Finding the listing that a catalog's row is about, refusing a second row for it, and that the rows'
-  order doesn't matter.
-- That a wrong `name_as_sent` stops the run, and a right one doesn't.
-- That `CATALOG` has only the listings that were changed, and the order of its rows.
-- All that `--listings` prints.
-- Which reason a ballot gets when several are true, and the words for each.
-- Putting the rows under their headings as text, the `vote` and `listed_as` cells, the merged file's
-  `META` and `CHANGES`, carried settings and columns, escaping formulas, and the summary with
-  its lines about `num_votes` and accents.
+[NOTES.md](NOTES.md) has the finer rules for all of these files.
+
+## Known limits
+- An empty setting whose key starts like one of the program's own, such as `num_votes_online;`, stops
+  the run. Remove its row.
+- A carried name with accented capitals is garbled, so `SEÇÃO` becomes `seÇÃo`, and is kept apart from
+  `Seção`.
+- A row of `META` with no value and no note is skipped. A misspelled limit such as `maximum_length` is
+  carried unchecked. If `META` comes last, ballots that are added below it become settings.
+- Without `num_votes`, a footer such as `TOTAL;2` is counted as a ballot. So are the rows below a heading
+  such as `Anulados`, which isn't in capitals, unless they repeat the header.
+- A row of zero bytes is a blank ballot. A cut within a file's last row can go unnoticed, even with
+  `num_votes`, and so can a cut in the delegates' list.
+- Another year's or city's file is counted if its budget, limits and costs agree.
+- The summary doesn't name a place whose ballots were all refused.
+- Names that differ in a dash or an apostrophe, even a `'` that was copied from `--listings`, are two
+  projects, with no warning. Two neighborhoods' own "Creche" at the same cost are one project, unless a
+  catalog renames one.
+- Voter ids are compared as they're written, so a CPF with and without its dots is two voters.
+- `--out` is checked only at the start, and terminal codes in a name reach the summary's warnings.
+- A spreadsheet may read a vote such as `2,10` as a number, so import the `vote` column as text.
+
+## What's proved, and what's only tested
+These rules are proved for any input, one stage at a time. The proofs don't rule out a crash.
+
+- **Reading.** Each row of a place's `PROJECTS` becomes one listing, and each row of its `VOTES` becomes
+  one ballot. The file is refused if it's found to have an open quote or a stray section. A row of the
+  delegates' list or of the catalog changes only the project or the listing that it names.
+- **Combining.** The files are refused if two name the same place, or differ on the budget, a limit or a
+  cost that isn't settled. Each number on a ballot becomes the project that its place listed under it,
+  with any name or cost that the catalog gave. Each such correction is kept for `CATALOG`, and none
+  changes whether a ballot is within the limits.
+- **Counting.** Every ballot is counted, or is refused for a reason that's true of it. Only a voter's
+  first ballot within the limits counts. It gives exactly one vote to each standing project that it
+  chose, or chose any part of. Committing a project changes no vote.
+- **Funding.** The funded projects never cost more than the budget. Every committed project is funded,
+  and each other one that has votes is funded if it fits at its turn. A project that was withdrawn, or
+  merged into another, gets no money of its own.
+- **Writing.** Each ballot and each standing project gets one row, with its own result. Nothing is saved
+  after a mistake has been found in a file, or over an input. An existing file is replaced only if it was
+  empty or was recognized as a merged file, though devices, pipes and the standard streams are exempt.
+
+The proofs rely on these jobs, which are only tested:
+
+- The program splits rows into cells, reads amounts and `META`, checks `num_votes` and `num_projects`,
+  and recognizes quotes, headings and merged files. The proofs would also let it refuse a good file or row.
+- It decides which spellings are the same project, place or voter, and how accented names sort.
+- It applies every row of the delegates' list and of the catalog, finds the listing that a catalog's row
+  is about, and stops at a wrong `name_as_sent`.
+- It passes `--citywide-ids` and each stage's result, including the projects' costs, on to the next stage.
+- It chooses and words each refusal's reason, and writes the rest of the output. That includes the text
+  of each section, `META`, `CHANGES`, the `vote` and `listed_as` cells, leaving unchanged listings out of
+  `CATALOG`, carried cells, escaped formulas, the summary and `--listings`.
+
+As it runs, each stage checks that what it's handed fits together, and stops with nothing saved if not.
 
 The tests compare every cell of the merged file and of `--listings` with a separate, plain count of
-generated elections, each with and without a catalog that puts wrong names and costs right.
-Those have one to four places, in any order, with different projects, numbers and spellings, amounts
-from cents to millions, all four limits, damaged rows, and commitments within the budget and beyond it.
-Invisible characters and empty cells are scattered through them too, and mustn't change the count.
-Cells with line breaks, accents in places' names and notes in further columns have generated tests of
-their own. Other carried settings, formulas and mistyped rows have examples. The tests also check
-that a crash leaves either the old merged file or the new one. They count 20,000 polling places, and
-half a million ballots, which takes about a second and 300 MB, or two seconds and 360 MB with a catalog
-of 100,000 rows.
-
-**Checked at run time.** A stage checks that what it's handed fits together, such as that each choice
-is a listed project and that there's a verdict for each ballot. If a bug broke that, the run would
-stop with nothing saved.
+generated elections. They check that a crash leaves either the old merged file or the new one. They also
+count half a million ballots, which takes about a second and 300 MB. To run the proofs and the tests, use
+`stet prove --thorough` and `stet test --thorough --scripts`.
