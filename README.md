@@ -119,8 +119,8 @@ settles the cost of the listing's whole project, so its places no longer have to
 [NOTES.md](NOTES.md) has the finer rules for all of these files.
 
 ## Known limits
-- An empty setting whose key starts like one of the program's own, such as `num_votes_online;`, stops
-  the run. Remove its row.
+- An empty setting whose key starts like a limit, a count or `vote_type`, such as `num_votes_online;`,
+  stops the run. Remove its row.
 - A carried name with accented capitals is garbled, so `SEÇÃO` becomes `seÇÃo`, and is kept apart from
   `Seção`.
 - A row of `META` with no value and no note is skipped. A misspelled limit such as `maximum_length` is
@@ -143,7 +143,8 @@ These rules are proved for any input, one stage at a time. The proofs don't rule
 
 - **Reading.** Each row of a place's `PROJECTS` becomes one listing, and each row of its `VOTES` becomes
   one ballot. The file is refused if it's found to have an open quote or a stray section. A row of the
-  delegates' list or of the catalog changes only the project or the listing that it names.
+  delegates' list changes only the projects that it names, with any that were merged into them. A row of
+  the catalog renames only its own listing, and settles the cost of only that listing's project.
 - **Combining.** The files are refused if two name the same place, or differ on the budget, a limit or a
   cost that isn't settled. Each number on a ballot becomes the project that its place listed under it,
   with any name or cost that the catalog gave. Each such correction is kept for `CATALOG`, and none
@@ -164,7 +165,7 @@ The proofs rely on these jobs, which are only tested:
   and recognizes quotes, headings and merged files. The proofs would also let it refuse a good file or row.
 - It decides which spellings are the same project, place or voter, and how accented names sort.
 - It applies every row of the delegates' list and of the catalog, finds the listing that a catalog's row
-  is about, and stops at a wrong `name_as_sent`.
+  is about, and stops at a wrong `name_as_sent` or a second row for one listing.
 - It passes `--citywide-ids` and each stage's result, including the projects' costs, on to the next stage.
 - It chooses and words each refusal's reason, and writes the rest of the output. That includes the text
   of each section, `META`, `CHANGES`, the `vote` and `listed_as` cells, leaving unchanged listings out of
